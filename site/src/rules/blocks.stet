@@ -1,0 +1,70 @@
+// The things that an owner puts on a flyer.
+
+// `is_essential` is how a new block of this kind starts out, and the owner can change it.
+pub table Kind | label: Str | is_essential: Bool {
+  headline     | "Headline" | true
+  offer        | "Offer"    | false
+  hours        | "Hours"    | true
+  coupon       | "Coupon"   | true
+  contact      | "Contact"  | true
+  note         | "Note"     | false
+  picture      | "Picture"  | false
+}
+
+pub type Motif =
+  | wheat
+  | croissant
+  | coffee
+  | cake
+  | pizza
+  | carrot
+  | flower
+  | sprout
+  | bike
+  | wrench
+  | scissors
+  | shirt
+  | book
+  | paw
+  | gift
+  | shop
+
+// `detail` is a short extra, such as an offer's price or a coupon's code. Only a picture shows its
+// `motif`. If a block is essential, its words mustn't be lost when a coupon is cut out.
+pub data Block {
+  kind: Kind,
+  title: Text = "",
+  body: Text = "",
+  detail: Text = "",
+  motif: Motif = :shop,
+  is_essential: Bool,
+}
+
+pub fn Block.new(kind: Kind, title: Str = "", body: Str = "", detail: Str = "") -> Block {
+  Block { kind, title, body, detail, is_essential: kind.is_essential }
+}
+
+pub fn picture(motif: Motif) -> Block { Block { ..Block(:picture), motif } }
+
+// What the page calls this block.
+pub fn Block.name(self) -> Text {
+  if @kind == :picture { return "Picture: {@motif.name}" }
+  if @title.is_blank() { @kind.label } else { @title.trim() }
+}
+
+// A new block has words in it already, to show what goes where.
+pub fn Kind.example(self) -> Block {
+  match self {
+    :headline => Block(self, "Your shop", body: "Say what you're known for")
+    :offer => Block(self, "New offer", body: "Say what makes it good.", detail: "$5")
+    :hours => Block(self, "Opening hours", body: "Mon–Fri: 9am–5pm\nSaturday: 10am–2pm")
+    :coupon => Block(self, "10% off", body: "your next visit", detail: "HELLO10")
+    :contact => Block(self, "Find us", body: "1 Main Street\n555-0100")
+    :note => Block(self, "About us", body: "Tell your story in a sentence or two.")
+    :picture => picture(:shop)
+  }
+}
+
+expect Block(:offer, " Two for one ").name() == "Two for one"
+expect Block(:coupon, "  ").name() == "Coupon"
+expect picture(:bike).name() == "Picture: bike"

@@ -1,0 +1,112 @@
+// A flyer's blocks, in the order that a customer finds them, and the changes that can be made.
+import ./blocks { Block }
+import ./folds { Fold }
+import ./paper { Paper, Weight }
+import ./sheet { Sheet }
+
+pub const cover = 0
+
+pub data Item { key id: Int, panel: Int, block: Block }
+
+pub type Flyer {
+  pub readonly fold: Fold,
+  pub readonly items: List<Item> = [],
+  pub paper: Paper = :a4,
+  pub weight: Weight = :office,
+  next_id: Int = 1,
+}
+  // Every block is on a panel that this fold has.
+  claim every item in @items { 0 <= item.panel < @fold.panel_count() and item.id < @next_id }
+  // Each block is listed once, and the list follows the panels.
+  claim every later in 0..@items.size {
+    every earlier in 0..later {
+      @items[earlier].id != @items[later].id and @items[earlier].panel <= @items[later].panel
+    }
+  }
+
+pub fn Flyer.new(fold: Fold) -> Flyer { Flyer { fold } }
+
+pub fn Flyer.sheet(self) -> Sheet { Sheet { fold: @fold, paper: @paper, weight: @weight } }
+
+pub fn Flyer.item(self, id: Int) -> Item? { @items.first_where(item => item.id == id) }
+
+pub fn Flyer.items_on(self, panel: Int) -> List<Item> { @items.filter(item => item.panel == panel) }
+
+// Where an item goes in the list to have `index` of its panel's items above it, or all of them.
+fn position_for(items: [Item], panel: Int, index: Int) -> Size {
+  proved require every later in 0..items.size {
+    every earlier in 0..later { items[earlier].panel <= items[later].panel }
+  }
+
+  claim result <= items.size
+  claim every at in 0..result { items[at].panel <= panel }
+  claim every at in result..items.size { items[at].panel >= panel }
+
+  var above = 0
+  for at, item in items {
+    if item.panel > panel or (item.panel == panel and above >= index) { return at }
+    if item.panel == panel { above += 1 }
+  }
+
+  items.size
+}
+
+// Puts a new block on a panel, below `index` others, and returns its id.
+pub fn Flyer.add(edit self, block: Block, panel: Int, index: Int) -> Int {
+  require 0 <= panel < @fold.panel_count()
+  claim is_permutation(@items, old @items + [Item { id: result, panel, block }])
+
+  id = @next_id
+  @next_id += 1
+  @items.insert(position_for(@items, panel, index), Item { id, panel, block })
+  id
+}
+
+// Puts a new block at the foot of a panel.
+pub fn Flyer.append(edit self, block: Block, panel: Int) -> ignorable Int {
+  @add(block, panel, @items.size)
+}
+
+pub fn Flyer.move(edit self, id: Int, panel: Int, index: Int) {
+  require 0 <= panel < @fold.panel_count()
+  claim @items.size == old @items.size
+  claim every item in old @items {
+    @items.has(if item.id == id { Item { ..item, panel } } else { item })
+  }
+
+  from = @items.find_where(item => item.id == id) else return
+  moved = Item { ..@items.remove(from), panel }
+  @items.insert(position_for(@items, panel, index), moved)
+}
+
+pub fn Flyer.remove(edit self, id: Int) {
+  claim @items == (old @items).filter(item => item.id != id)
+
+  @items.retain(item => item.id != id)
+}
+
+pub fn Flyer.rewrite(edit self, id: Int, block: Block) {
+  at = @items.find_where(item => item.id == id) else return
+  @items[at].block = block
+}
+
+// Changes the fold, and moves each item to the panel that's proposed for it. The claims hold
+// whatever is proposed, since an item goes to the nearest panel that keeps them true.
+pub fn Flyer.refold(edit self, fold: Fold, proposed: [Int]) {
+  require proposed.size == @items.size
+  claim @fold == fold
+
+  // Every block is kept, word for word and in order, and the cover has just what it had.
+  claim @items.size == old @items.size
+  claim every at, item in old @items { @items[at].id == item.id and @items[at].block == item.block }
+  claim every at, item in old @items { (@items[at].panel == cover) == (item.panel == cover) }
+
+  var earliest = cover + 1
+  for at in 0..@items.size {
+    if @items[at].panel == cover { continue }
+    earliest = proposed[at].clamp(earliest, fold.panel_count() - 1)
+    @items[at].panel = earliest
+  }
+
+  @fold = fold
+}

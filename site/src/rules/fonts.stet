@@ -1,0 +1,101 @@
+// Measures and wraps text without a browser, so that the rules know where every line is printed.
+//
+// The widths are those of Helvetica and Times, which Arial and Liberation share. Each line is drawn
+// at the width that's worked out here, so it stays in its place even if a device has other fonts.
+
+pub type Font = sans | sans_bold | serif_bold | serif_italic
+
+// These are in thousandths of the type's size, for the characters from the space to the tilde.
+const sans_widths = [
+  278, 278, 355, 556, 556, 889, 667, 191, 333, 333, 389, 584, 278, 333, 278, 278, 556, 556, 556,
+  556, 556, 556, 556, 556, 556, 556, 278, 278, 584, 584, 584, 556, 1015, 667, 667, 722, 722, 667,
+  611, 778, 722, 278, 500, 667, 556, 833, 722, 778, 667, 778, 722, 667, 611, 722, 667, 944, 667,
+  667, 611, 278, 278, 278, 469, 556, 333, 556, 556, 500, 556, 556, 278, 556, 556, 222, 222, 500,
+  222, 833, 556, 556, 556, 556, 333, 500, 278, 556, 500, 722, 500, 500, 500, 334, 260, 334, 584,
+]
+
+const sans_bold_widths = [
+  278, 333, 474, 556, 556, 889, 722, 238, 333, 333, 389, 584, 278, 333, 278, 278, 556, 556, 556,
+  556, 556, 556, 556, 556, 556, 556, 333, 333, 584, 584, 584, 611, 975, 722, 722, 722, 722, 667,
+  611, 778, 722, 278, 556, 722, 611, 833, 722, 778, 667, 778, 722, 667, 611, 722, 667, 944, 667,
+  667, 611, 333, 278, 333, 584, 556, 333, 556, 611, 556, 611, 556, 333, 611, 611, 278, 278, 556,
+  278, 889, 611, 611, 611, 611, 389, 556, 333, 611, 556, 778, 556, 556, 500, 389, 280, 389, 584,
+]
+
+const serif_bold_widths = [
+  250, 333, 555, 500, 500, 1000, 833, 278, 333, 333, 500, 570, 250, 333, 250, 278, 500, 500, 500,
+  500, 500, 500, 500, 500, 500, 500, 333, 333, 570, 570, 570, 500, 930, 722, 667, 722, 722, 667,
+  611, 778, 778, 389, 500, 778, 667, 944, 722, 778, 611, 778, 722, 556, 667, 722, 722, 1000, 722,
+  722, 667, 333, 278, 333, 581, 500, 333, 500, 556, 444, 556, 444, 333, 500, 556, 278, 333, 556,
+  278, 833, 556, 500, 556, 556, 444, 389, 333, 556, 500, 722, 500, 500, 444, 394, 220, 394, 520,
+]
+
+const serif_italic_widths = [
+  250, 333, 420, 500, 500, 833, 778, 214, 333, 333, 500, 675, 250, 333, 250, 278, 500, 500, 500,
+  500, 500, 500, 500, 500, 500, 500, 333, 333, 675, 675, 675, 500, 920, 611, 611, 667, 722, 611,
+  611, 722, 722, 333, 444, 667, 556, 833, 667, 722, 611, 722, 611, 500, 556, 722, 611, 833, 611,
+  556, 556, 389, 278, 389, 422, 500, 333, 500, 500, 444, 500, 444, 278, 500, 500, 278, 278, 444,
+  278, 722, 500, 500, 500, 500, 389, 389, 278, 500, 444, 667, 444, 444, 389, 400, 275, 400, 541,
+]
+
+// An ASCII character that's about as wide as one that the tables don't have.
+table lookalike(character: Char) -> Char {
+  ' '..='~'                           => character
+  '‘' or '’' or '·' or 'ì'..='ï'      => ','
+  '“' or '”' or '•' or '°'            => 'r'
+  'À'..='Þ' or 'Α'..='Ω' or 'А'..='Я' => 'N'
+  '–' or '€' or '\u{a0}'..='\u{1fff}' => 'n'
+  else                                => 'W'
+}
+
+fn Font.advance(self, character: Char) -> Int {
+  index = Int(lookalike(character)) - 32
+  match self {
+    :sans => sans_widths[index]
+    :sans_bold => sans_bold_widths[index]
+    :serif_bold => serif_bold_widths[index]
+    :serif_italic => serif_italic_widths[index]
+  }
+}
+
+pub fn Font.width(self, text: Str, size: Int) -> Int {
+  var thousandths = 0
+  for character in text.chars { thousandths += @advance(character) }
+  (thousandths * size).ceil_div(1000)
+}
+
+// Breaks text into lines that fit in `room`. It keeps the writer's own line breaks.
+pub fn Font.wrap(self, text: Str, size: Int, room: Int) -> List<Text> {
+  var lines = List<Text>()
+  for paragraph in text.trim().lines() {
+    var line = ""
+    for word in paragraph.words() {
+      longer = if line.is_empty() { Text(word) } else { "{line} {word}" }
+      if @width(longer, size) <= room {
+        line = longer
+        continue
+      }
+
+      if not line.is_empty() { lines.push(line) }
+      line = @break_word(word, size, room, edit lines)
+    }
+
+    lines.push(line)
+  }
+
+  lines
+}
+
+// Adds the pieces of a word that fill a whole line each, and returns what's left of it.
+fn Font.break_word(self, word: Str, size: Int, room: Int, edit lines: List<Text>) -> Text {
+  var piece = ""
+  for character in word.chars {
+    if not piece.is_empty() and @width("{piece}{character}", size) > room {
+      lines.push(replace(edit piece, ""))
+    }
+
+    piece.push_char(character)
+  }
+
+  piece
+}

@@ -3,6 +3,7 @@ import ./blocks { Block }
 import ./folds { Fold }
 import ./paper { Paper, Weight }
 import ./sheet { Sheet }
+import ./themes { Theme }
 
 pub const cover = 0
 
@@ -13,6 +14,7 @@ pub type Flyer {
   pub readonly items: List<Item> = [],
   pub paper: Paper = :a4,
   pub weight: Weight = :office,
+  pub theme: Theme = :crust,
   next_id: Int = 1,
 }
   // Every block is on a panel that this fold has.

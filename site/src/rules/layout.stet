@@ -1,0 +1,134 @@
+// Gives every block its place on the sheet. The editor, the preview, the printout and the coupon
+// check all work from this one layout.
+import ./area { Area }
+import ./blocks { Block }
+import ./designs
+import ./flyer { Flyer }
+import ./folds { Side }
+import ./fonts { Font }
+import ./pen { Art, Line }
+import ./sheet { Sheet }
+
+// This keeps words away from the creases, and from the edges that a printer can't reach.
+pub const margin = 85
+const gap = 60
+
+// Below this zoom, the smallest type is less than about 7 points.
+const readable_zoom = 63
+
+pub data Placed {
+  key id: Int,
+  panel: Int,
+  side: Side,
+  block: Block,
+  frame: Area,
+  zoom: Int,
+  art: Art,
+}
+
+// Where one of this block's lines is on its side of the sheet.
+pub fn Placed.area_of(self, line: Line) -> Area {
+  Area { ..line.area, x: @frame.x + line.area.x, y: @frame.y + line.area.y }
+}
+
+pub fn room_on(flat: Sheet, panel: Int) -> Area { flat.panel_area(panel).grown(-margin) }
+
+pub fn lay_out(source: Flyer) -> List<Placed> {
+  // Every block is placed once, on the right side of the paper and inside its own panel's margins.
+  claim result.size == source.items.size
+  claim every at, item in source.items {
+    result[at].id == item.id and result[at].block == item.block and result[at].panel == item.panel
+  }
+
+  claim every placed in result { placed.side == source.fold.panels()[placed.panel].side }
+  claim every placed in result { room_on(source.sheet(), placed.panel).contains(placed.frame) }
+
+  headings = source.theme.headings
+  var columns = List<Column>()
+  for panel in 0..source.fold.panel_count() {
+    contents = source.items_on(panel).map(item => item.block)
+    columns.push(fit(contents, room_on(source.sheet(), panel), headings))
+  }
+
+  var all = List<Placed>()
+  for at, item in source.items {
+    zoom = columns[item.panel].zoom
+    frame = columns[item.panel].frames[source.items[..at].count(above => above.panel == item.panel)]
+    side = source.fold.panels()[item.panel].side
+    art = designs.draw(item.block, frame.width, zoom, headings)
+    all.push(Placed { id: item.id, panel: item.panel, side, block: item.block, frame, zoom, art })
+  }
+
+  all
+}
+
+// The panels whose type had to shrink so far that it's hard to read.
+pub fn crowded_panels(all: [Placed]) -> List<Int> {
+  var panels = List<Int>()
+  for placed in all {
+    if placed.zoom < readable_zoom and not panels.has(placed.panel) { panels.push(placed.panel) }
+  }
+
+  panels
+}
+
+data Column { zoom: Int, frames: List<Area> }
+
+// A panel that's too full shrinks its type, and never drops a block. Spare room goes to pictures
+// first, and then to the gaps.
+fn fit(contents: [Block], room: Area, headings: Font) -> Column {
+  claim every frame in result.frames { room.contains(frame) }
+
+  zoom = largest_zoom(contents, room, headings)
+  var heights = heights_at(zoom, contents, room, headings)
+  spare = max(0, room.height - heights.sum() - 2 * gap * contents.size)
+  pictures = contents.count(block => block.kind == :picture)
+  for at, block in contents {
+    if block.kind == :picture {
+      heights[at] = min(heights[at] + spare / pictures, room.width)
+    }
+  }
+
+  Column { zoom, frames: stack(heights, room) }
+}
+
+fn heights_at(zoom: Int, contents: [Block], room: Area, headings: Font) -> List<Int> {
+  contents.map(block => designs.draw(block, room.width, zoom, headings).height)
+}
+
+fn fits_at(zoom: Int, contents: [Block], room: Area, headings: Font) -> Bool {
+  gaps = (contents.size - 1) * gap * zoom / 100
+  heights_at(zoom, contents, room, headings).sum() + gaps <= room.height
+}
+
+fn largest_zoom(contents: [Block], room: Area, headings: Font) -> Int {
+  if fits_at(100, contents, room, headings) { return 100 }
+
+  var fitting = 0, too_large = 100
+  while too_large - fitting > 1 {
+    zoom = (fitting + too_large) / 2
+    if fits_at(zoom, contents, room, headings) { fitting = zoom } else { too_large = zoom }
+  }
+
+  fitting
+}
+
+// Stacks frames in the middle of `room`, with equal gaps between them.
+fn stack(heights: [Int], room: Area) -> List<Area> {
+  require room.height >= 0
+  claim every frame in result { room.contains(frame) }
+  claim every at in 1..result.size { result[at - 1].bottom() <= result[at].y }
+
+  spare = max(0, room.height - heights.sum())
+  gaps = max(0, heights.size - 1)
+  between = min(spare / max(1, gaps), 2 * gap)
+
+  var frames = List<Area>(), y = room.y + (spare - between * gaps) / 2
+  for height in heights {
+    frame = Area { ..room, y, height: height.clamp(0, room.bottom() - y) }
+    frames.push(frame)
+    y = min(frame.bottom() + between, room.bottom())
+  }
+
+  frames
+}

@@ -16,6 +16,9 @@ pub type Flyer {
   pub weight: Weight = :office,
   pub theme: Theme = :crust,
   next_id: Int = 1,
+  // For each number of panels that has been tried, the panel that each item was on. It's forgotten
+  // when a block is added, moved or removed.
+  arrangements: Map<Int, List<Int>> = Map(),
 }
   // Every block is on a panel that this fold has.
   claim every item in @items { 0 <= item.panel < @fold.panel_count() and item.id < @next_id }
@@ -60,6 +63,7 @@ pub fn Flyer.add(edit self, block: Block, panel: Int, index: Int) -> Int {
 
   id = @next_id
   @next_id += 1
+  @arrangements.clear()
   @items.insert(position_for(@items, panel, index), Item { id, panel, block })
   id
 }
@@ -79,17 +83,26 @@ pub fn Flyer.move(edit self, id: Int, panel: Int, index: Int) {
   from = @items.find_where(item => item.id == id) else return
   moved = Item { ..@items.remove(from), panel }
   @items.insert(position_for(@items, panel, index), moved)
+  @arrangements.clear()
 }
 
 pub fn Flyer.remove(edit self, id: Int) {
   claim @items == (old @items).filter(item => item.id != id)
 
   @items.retain(item => item.id != id)
+  @arrangements.clear()
 }
 
 pub fn Flyer.rewrite(edit self, id: Int, block: Block) {
   at = @items.find_where(item => item.id == id) else return
   @items[at].block = block
+}
+
+// Where the items were when the flyer last had as many panels as `fold` has.
+pub fn Flyer.known_arrangement(self, fold: Fold) -> List<Int>? {
+  if fold.panel_count() == @fold.panel_count() { return @items.map(item => item.panel) }
+  panels = try @arrangements.get(fold.panel_count())
+  if panels.size == @items.size { panels } else { none }
 }
 
 // Changes the fold, and moves each item to the panel that's proposed for it. The claims hold
@@ -102,6 +115,8 @@ pub fn Flyer.refold(edit self, fold: Fold, proposed: [Int]) {
   claim @items.size == old @items.size
   claim every at, item in old @items { @items[at].id == item.id and @items[at].block == item.block }
   claim every at, item in old @items { (@items[at].panel == cover) == (item.panel == cover) }
+
+  @arrangements[@fold.panel_count()] = @items.map(item => item.panel)
 
   var earliest = cover + 1
   for at in 0..@items.size {

@@ -1,0 +1,53 @@
+import ./blocks { Block }
+import ./flyer { Flyer }
+import ./folds { Fold }
+
+const coupon = Block(:coupon, "Free tea")
+const hours = Block(:hours, "Open daily")
+
+fn lost(card: Flyer) -> List<Text> {
+  clashes(card.sheet(), layout.lay_out(card)).flat_map(clash => clash.lines.map(line => line.text))
+}
+
+fn with_two(fold: Fold, first: (Block, Int), second: (Block, Int)) -> Flyer {
+  var card = Flyer(fold)
+  card.append(first.0, first.1)
+  card.append(second.0, second.1)
+  card
+}
+
+// These were worked out by hand.
+fn panels_behind(fold: Fold) -> List<Int> {
+  match fold {
+    :half => [1, 0, 3, 2]
+    :roll => [1, 0, 4, 5, 2, 3]
+    :zigzag => [1, 0, 5, 4, 3, 2]
+    :gate => [4, 3, 6, 1, 0, 7, 2, 5]
+  }
+}
+
+test "a coupon harms the panel behind it, and no other" {
+  for fold in Fold.all {
+    for front, behind in panels_behind(fold) {
+      for other in 0..fold.panel_count() {
+        words = lost(with_two(fold, (coupon, front), (hours, other))).join("")
+        expect words == if other == behind { "Open daily" } else { "" }
+      }
+    }
+  }
+}
+
+test "text that isn't essential may be cut" {
+  expect lost(with_two(:half, (coupon, 2), (Block { ..hours, is_essential: false }, 3))) == []
+}
+
+test "coupons that are back to back harm each other" {
+  other = Block(:coupon, "Free cake")
+  expect lost(with_two(:half, (coupon, 2), (other, 3))) == ["Free cake", "Free tea"]
+}
+
+test "only the lines that the cut reaches are lost" {
+  // The cut is 293 high with its slack and a line is 51, so it reaches three each way from e.
+  list = Block(:contact, body: "a\nb\nc\nd\ne\nf\ng\nh\ni")
+  expect lost(with_two(:half, (coupon, 2), (list, 3))).join("") == "bcdefgh"
+}

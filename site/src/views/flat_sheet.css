@@ -1,0 +1,15 @@
+.sides { display: grid; grid-template-columns: 1fr 1fr; gap: 1.25rem; padding: 0.5rem 1.25rem; width: 100% }
+figure { margin: 0 }
+figcaption { margin: 0 0 0.4rem; color: inherit; font-size: 0.8rem; text-align: center }
+svg { display: block; width: 100%; box-shadow: 0 6px 18px #0005 }
+
+ol { display: flex; margin: 0.4rem 0 0; padding: 0; list-style: none }
+li { flex-basis: 0; margin: 0; font-size: 0.75rem; line-height: 1.25; text-align: center }
+small { display: block; color: var(--highlight); font-size: inherit }
+
+.crease { stroke: #999; stroke-width: 6; stroke-dasharray: 30 24 }
+.hole { fill: #4b5d7a18; stroke: #4b5d7a; stroke-width: 6; stroke-dasharray: 6 18 }
+
+@media (max-width: 40rem) {
+  .sides { grid-template-columns: 1fr }
+}

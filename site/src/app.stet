@@ -1,5 +1,13 @@
-import ./views/flat_sheet { FlatSheet }
+import icons { Icon }
+import ./views/settings { Settings }
+import ./views/stage { Stage }
 
 view Page() {
-  <main><FlatSheet/></main>
+  <div class="maker">
+    <header>
+      <h1><Icon name={icons.map}/>"Folded Flyer Maker"</h1>
+    </header>
+    <main><Stage/></main>
+    <aside><Settings/></aside>
+  </div>
 }

@@ -10,3 +10,26 @@ test "the first visit shows a bakery's flyer" {
   expect tab.texts(css(".side-outside li")) == ["3. Flap tucks in", "6. Back", "1. Cover"]
   expect tab.has_text(css(".side-outside [data-panel='1']"), "Early Bird")
 }
+
+test "each fold has its own widths, and its own order of panels on the outside" {
+  tab = open_tab("/")
+  tab.click("Half fold")
+  expect tab.texts(css(".side-outside figcaption")) == ["Outside 148.5 + 148.5 = 297 mm"]
+  expect tab.texts(css(".side-outside li")) == ["4. Back", "1. Cover"]
+  tab.click("Zigzag fold")
+  expect tab.texts(css(".side-outside figcaption")) == ["Outside 99 + 99 + 99 = 297 mm"]
+  expect tab.texts(css(".side-outside li")) == ["5. Outside left", "6. Outside middle", "1. Cover"]
+  tab.click("Gate fold")
+  expect tab.texts(css(".side-outside figcaption"))
+    == ["Outside 73.2 + 75.3 + 75.3 + 73.2 = 297 mm"]
+  expect tab.texts(css(".side-outside li"))
+    == ["3. Right door tucks in", "8. Back", "1. Cover", "2. Left door tucks in"]
+}
+
+test "thicker paper narrows the flap further" {
+  tab = open_tab("/")
+  tab.type("Paper size", "US Letter")
+  tab.type("Thickness", "Thin card")
+  expect tab.texts(css(".side-inside figcaption")) == ["Inside 94.5 + 94.5 + 90.4 = 279.4 mm"]
+  expect tab.is_visible("The flap is 4.1 mm narrower than the cover, so that it tucks in flat.")
+}

@@ -1,9 +1,22 @@
-// The flyer that's being made.
+// The flyer that's being made, and the changes that the views can ask for.
 import ./rules/cutting
+import ./rules/flyer { Flyer }
+import ./rules/folds { Fold }
 import ./rules/layout
+import ./rules/paper { Paper, Weight }
+import ./rules/rearranging
 import ./rules/samples
+import ./rules/themes { Theme }
 
-pub var flyer = samples.bakery()
-pub live sheet = @flyer.sheet()
-pub live placed = layout.lay_out(@flyer)
+pub var draft = samples.bakery()
+pub live sheet = @draft.sheet()
+pub live theme = @draft.theme
+pub live placed = layout.lay_out(@draft)
 pub live clashes = cutting.clashes(@sheet, @placed)
+
+fn change(make_change: fn(edit Flyer)) { make_change(edit @draft) }
+
+pub fn choose_fold(fold: Fold) { change(it => rearranging.change_fold(edit it, fold)) }
+pub fn choose_paper(size: Paper) { change(it => it.paper = size) }
+pub fn choose_weight(weight: Weight) { change(it => it.weight = weight) }
+pub fn choose_theme(choice: Theme) { change(it => it.theme = choice) }

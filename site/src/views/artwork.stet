@@ -8,7 +8,7 @@ import ../studio
 
 // One panel, at its place on the sheet.
 pub view PanelArt(number: Int) {
-  ground = studio.flyer.theme.colors(number == cover).ground
+  ground = studio.theme.colors(number == cover).ground
 
   <g data-panel={number + 1}>
     <Rectangle bounds={studio.sheet.panel_area(number)} fill={ground}/>
@@ -20,7 +20,7 @@ pub view PanelArt(number: Int) {
 
 // One block, with its top left corner at the origin.
 pub view BlockArt(placed: Placed) {
-  colors = studio.flyer.theme.colors(placed.panel == cover)
+  colors = studio.theme.colors(placed.panel == cover)
   bounds = Area { ..placed.frame, x: 0, y: 0 }
 
   <g style.--ground={colors.ground} style.--ink={colors.ink} style.--accent-ink={colors.accent}>

@@ -1,4 +1,10 @@
-.sides { display: grid; grid-template-columns: 1fr 1fr; gap: 1.25rem; padding: 0.5rem 1.25rem; width: 100% }
+.sides {
+  display: grid;
+  grid-template-columns: 1fr 1fr;
+  gap: 2.5cqw;
+  width: min(94cqw, (100cqh - 5rem) * 2.6);
+}
+
 figure { margin: 0 }
 figcaption { margin: 0 0 0.4rem; color: inherit; font-size: 0.8rem; text-align: center }
 svg { display: block; width: 100%; box-shadow: 0 6px 18px #0005 }
@@ -10,6 +16,7 @@ small { display: block; color: var(--highlight); font-size: inherit }
 .crease { stroke: #999; stroke-width: 6; stroke-dasharray: 30 24 }
 .hole { fill: #4b5d7a18; stroke: #4b5d7a; stroke-width: 6; stroke-dasharray: 6 18 }
 
-@media (max-width: 40rem) {
-  .sides { grid-template-columns: 1fr }
+@media (max-width: 44rem) {
+  figcaption, li { font-size: 0.65rem }
+  b { display: block }
 }

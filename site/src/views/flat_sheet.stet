@@ -7,7 +7,7 @@ import ../studio
 import ./artwork { PanelArt, Rectangle }
 
 pub view FlatSheet() {
-  <Zoomable label="Both sides of the sheet" class="flat-sheet">
+  <Zoomable label="Both sides of the sheet" fills>
     <div class="sides">
       for side in Side.all key side { <SheetSide side={side}/> }
     </div>

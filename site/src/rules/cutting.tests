@@ -47,7 +47,7 @@ test "coupons that are back to back harm each other" {
 }
 
 test "only the lines that the cut reaches are lost" {
-  // The cut is 293 high with its slack and a line is 51, so it reaches three each way from e.
+  // The cut is 293 high with its slack and a line is 60, so it reaches two each way from e.
   list = Block(:contact, body: "a\nb\nc\nd\ne\nf\ng\nh\ni")
-  expect lost(with_two(:half, (coupon, 2), (list, 3))).join("") == "bcdefgh"
+  expect lost(with_two(:half, (coupon, 2), (list, 3))).join("") == "cdefg"
 }

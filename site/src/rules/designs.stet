@@ -3,7 +3,7 @@ import ./blocks { Block }
 import ./fonts { Font }
 import ./pen { Align, Art, Pen, Style }
 
-const body = Style { font: :sans, size: 43 }
+const body = Style { font: :sans, size: 50 }
 const smallest_picture = 380
 
 // A coupon's dashed border and a picture's drawing aren't in the art, since they follow its frame.
@@ -39,7 +39,7 @@ fn offer(edit nib: Pen, block: Block, font: Font) {
   nib.skip(35)
   nib.row(
     45,
-    left => left.display(block.title, Style { font, size: 66 }),
+    left => left.display(block.title, Style { font, size: 72 }),
     right => right.tag(block.detail, 48, :right),
   )
   nib.write(block.body, body, space: 18)

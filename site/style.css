@@ -15,3 +15,18 @@
 }
 
 h2 { margin: 0; font-size: 1.15rem }
+
+/* A panel's place in the order of discovery, which looks the same wherever it's shown. */
+.panel-number {
+  display: inline-grid;
+  flex: none;
+  place-items: center;
+  width: 1.15rem;
+  height: 1.15rem;
+  border-radius: 50%;
+  background: var(--highlight);
+  color: #3b2a00;
+  font-size: 0.72rem;
+  font-weight: 700;
+  line-height: 1;
+}

@@ -4,6 +4,7 @@ with test_tabs
 
 test "the first visit shows a bakery's flyer" {
   tab = open_tab("/")
+  tab.click("Flat sheet")
   expect tab.title() == "Folded Flyer Maker"
   expect tab.texts(css("figcaption"))
     == ["Outside 97.6 + 99.7 + 99.7 = 297 mm", "Inside 99.7 + 99.7 + 97.6 = 297 mm"]
@@ -13,6 +14,7 @@ test "the first visit shows a bakery's flyer" {
 
 test "each fold has its own widths, and its own order of panels on the outside" {
   tab = open_tab("/")
+  tab.click("Flat sheet")
   tab.click("Half fold")
   expect tab.texts(css(".side-outside figcaption")) == ["Outside 148.5 + 148.5 = 297 mm"]
   expect tab.texts(css(".side-outside li")) == ["4. Back", "1. Cover"]
@@ -28,6 +30,7 @@ test "each fold has its own widths, and its own order of panels on the outside" 
 
 test "thicker paper narrows the flap further" {
   tab = open_tab("/")
+  tab.click("Flat sheet")
   tab.type("Paper size", "US Letter")
   tab.type("Thickness", "Thin card")
   expect tab.texts(css(".side-inside figcaption")) == ["Inside 94.5 + 94.5 + 90.4 = 279.4 mm"]

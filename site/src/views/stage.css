@@ -1,5 +1,6 @@
 .stage {
   --ring: var(--highlight);
+  position: relative;
   display: grid;
   grid-template-columns: auto minmax(0, 1fr);
   min-height: clamp(20rem, 41vh, 32rem);
@@ -12,7 +13,35 @@
     radial-gradient(at 60% 40%, #35746a, var(--mat) 75%);
 }
 
-.preview { container-type: size }
+.preview { container-type: size; margin: 0; padding: 0 }
+
+.stage :global([role="tablist"]) {
+  position: absolute;
+  z-index: 1;
+  inset: 0.6rem 0.75rem auto auto;
+  grid-area: -2 / -2;
+  gap: 0;
+  padding: 0.2rem;
+  border: 0;
+  border-radius: 0.6rem;
+  background: #16362f;
+  box-shadow: none;
+}
+
+.stage :global([role="tab"]) {
+  min-height: 0;
+  margin: 0;
+  padding: 0.3rem 0.7rem;
+  border: 0;
+  border-radius: 0.45rem;
+  color: inherit;
+  box-shadow: none;
+}
+
+.stage :global([role="tab"][aria-selected="true"]) { background: var(--cream); color: var(--mat) }
+
+/* The zoom buttons move to the top, where they don't cover a panel's name. */
+.flat :global(div:has(> button)) { inset: 0.65rem auto auto 0.75rem }
 
 @media (max-width: 44rem) {
   .stage { grid-template: auto 21rem / minmax(0, 1fr) }

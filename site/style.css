@@ -7,6 +7,7 @@
   --mat: #24544c;
   --cream: #fbf6ea;
   --highlight: #ffd98a;
+  --selection: #2f9e8b;
   --alarm: #d11a2a;
 }
 

@@ -1,13 +1,14 @@
 import icons { Icon }
 import ./views/settings { Settings }
 import ./views/stage { Stage }
+import ./views/storyboard { Storyboard }
 
 view Page() {
   <div class="maker">
     <header>
       <h1><Icon name={icons.map}/>"Folded Flyer Maker"</h1>
     </header>
-    <main><Stage/></main>
+    <main><Stage/><Storyboard/></main>
     <aside><Settings/></aside>
   </div>
 }

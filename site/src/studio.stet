@@ -20,3 +20,5 @@ pub fn choose_fold(fold: Fold) { change(it => rearranging.change_fold(edit it, f
 pub fn choose_paper(size: Paper) { change(it => it.paper = size) }
 pub fn choose_weight(weight: Weight) { change(it => it.weight = weight) }
 pub fn choose_theme(choice: Theme) { change(it => it.theme = choice) }
+
+pub fn move(id: Int, panel: Int, index: Int) { change(it => it.move(id, panel, index)) }

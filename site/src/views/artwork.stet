@@ -8,22 +8,26 @@ import ../studio
 
 // One panel, at its place on the sheet.
 pub view PanelArt(number: Int) {
-  ground = studio.theme.colors(number == cover).ground
+  colors = studio.theme.colors(number == cover)
 
-  <g data-panel={number + 1}>
-    <Rectangle bounds={studio.sheet.panel_area(number)} fill={ground}/>
+  <g
+    data-panel={number + 1}
+    style.--ground={colors.ground}
+    style.--ink={colors.ink}
+    style.--accent-ink={colors.accent}
+  >
+    <Rectangle bounds={studio.sheet.panel_area(number)} fill={colors.ground}/>
     for placed in studio.placed if placed.panel == number {
       <g transform="translate({placed.frame.x} {placed.frame.y})"><BlockArt placed={placed}/></g>
     }
   </g>
 }
 
-// One block, with its top left corner at the origin.
+// One block, with its top left corner at the origin. It takes the colors of the panel around it.
 pub view BlockArt(placed: Placed) {
-  colors = studio.theme.colors(placed.panel == cover)
   bounds = Area { ..placed.frame, x: 0, y: 0 }
 
-  <g style.--ground={colors.ground} style.--ink={colors.ink} style.--accent-ink={colors.accent}>
+  <g>
     if placed.block.kind == :coupon { <CutLine bounds={bounds}/> }
     if placed.block.kind == :picture { <Picture motif={placed.block.motif} bounds={bounds}/> }
     for at, bar in placed.art.bars key at {

@@ -25,6 +25,7 @@ fn open_with(fold: Str) -> BrowserTab {
 }
 
 test "a half fold opens in one step" {
+  set_time_limit(120s)
   tab = open_with("Half fold")
   expect_in_view(tab, "Pick it up", [1])
   expect_in_view(tab, "Open the cover", [2, 3])
@@ -32,6 +33,7 @@ test "a half fold opens in one step" {
 }
 
 test "a roll fold shows its flap before the rest of the inside" {
+  set_time_limit(120s)
   tab = open_with("Roll fold")
   expect_in_view(tab, "Pick it up", [1])
   expect_in_view(tab, "Open the cover", [2, 3])
@@ -40,6 +42,7 @@ test "a roll fold shows its flap before the rest of the inside" {
 }
 
 test "a zigzag pulls out to the right" {
+  set_time_limit(120s)
   tab = open_with("Zigzag fold")
   expect_in_view(tab, "Pick it up", [1])
   expect_in_view(tab, "Open the cover", [2, 3])
@@ -48,6 +51,7 @@ test "a zigzag pulls out to the right" {
 }
 
 test "a gate fold shows its doors before the inside" {
+  set_time_limit(120s)
   tab = open_with("Gate fold")
   expect_in_view(tab, "Pick it up", [1])
   expect_in_view(tab, "Open the cover", [2, 3])

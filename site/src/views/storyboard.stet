@@ -1,0 +1,74 @@
+// The panels in the order that a customer discovers them, with blocks to drag between them.
+import extra/sortable
+import ../opening
+import ../rules/flyer { cover }
+import ../rules/folding
+import ../rules/layout { Placed }
+import ../studio
+import ./artwork { BlockArt }
+
+live columns = List.filled_by(studio.sheet.fold.panel_count(), panel => {
+  studio.placed.filter(placed => placed.panel == panel)
+})
+
+pub view Storyboard() {
+  live board = sortable.board(
+    @columns,
+    placed => placed.id,
+    placed => placed.block.name(),
+    on.move: studio.move(value.id, value.to.list, value.to.index),
+  )
+
+  <div
+    class="storyboard"
+    style.--sheet-width={studio.sheet.paper.width}
+    style.--sheet-height={studio.sheet.paper.height}
+    style.--margin={layout.margin}
+  >
+    for step, name in folding.steps(studio.sheet.fold) key step {
+      <section class.current={step == opening.nearest_step}>
+        <h3>{name}</h3>
+        <div class="spread">
+          for number, panel in studio.sheet.fold.panels() if panel.step == step key number {
+            <PanelCard board={@board} number={number} name={panel.name}/>
+          }
+        </div>
+      </section>
+    }
+  </div>
+}
+
+view PanelCard(board: sortable.board<Placed, Int>, number: Size, name: Str) {
+  live colors = studio.theme.colors(number == cover)
+  live contents = @columns[number]
+  live gap = if @contents is [first, second, ..] {
+    second.frame.y - first.frame.bottom()
+  } else {
+    0
+  }
+
+  <div class="panel" style.--width={studio.sheet.panel_area(number).width} style.--between={@gap}>
+    <div
+      class="paper"
+      data-paper={number + 1}
+      style.--ground={@colors.ground}
+      style.--ink={@colors.ink}
+      style.--accent-ink={@colors.accent}
+    >
+      <sortable.Column board={board} index={number} label="Panel {number + 1}, {name}">
+        view row(placed) { <BlockCard placed={placed}/> }
+      </sortable.Column>
+      if board.rows(number).is_empty() { <p class="vacant">"Drop a block here"</p> }
+    </div>
+    <p class="name"><span class="panel-number">"{number + 1}"</span>" {name}"</p>
+  </div>
+}
+
+view BlockCard(placed: Placed) {
+  <div class="block" data-block={placed.block.name()}>
+    <svg viewBox="0 0 {placed.frame.width} {placed.frame.height}" aria-hidden="true">
+      <BlockArt placed={placed}/>
+    </svg>
+    <span class="sr-only">{placed.block.name()}</span>
+  </div>
+}

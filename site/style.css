@@ -16,6 +16,8 @@
 }
 
 h2 { margin: 0; font-size: 1.15rem }
+label.inline { display: grid; grid-template-columns: 5rem minmax(0, 1fr); align-items: center }
+label.inline > * { grid-area: 1 / 2; margin: 0 }
 
 /* A panel's place in the order of discovery, which looks the same wherever it's shown. */
 .panel-number {

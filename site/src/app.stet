@@ -1,4 +1,6 @@
 import icons { Icon }
+import ./studio
+import ./views/editor { Editor }
 import ./views/settings { Settings }
 import ./views/stage { Stage }
 import ./views/storyboard { Storyboard }
@@ -9,6 +11,8 @@ view Page() {
       <h1><Icon name={icons.map}/>"Folded Flyer Maker"</h1>
     </header>
     <main><Stage/><Storyboard/></main>
-    <aside><Settings/></aside>
+    <aside>
+      if studio.selected is some(item) { <Editor key={item.id} item={item}/> } else { <Settings/> }
+    </aside>
   </div>
 }

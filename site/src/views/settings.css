@@ -1,4 +1,3 @@
-label { display: grid; grid-template-columns: 5.5rem 1fr; align-items: center }
 .tuck { font-size: 0.8rem }
 
 .themes { display: grid; grid-template-columns: repeat(5, 1fr); gap: 0.4rem }

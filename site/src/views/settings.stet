@@ -6,7 +6,7 @@ import ../studio
 pub view Settings() {
   <section class="stack">
     <h2>"Paper and colors"</h2>
-    <label>
+    <label class="inline">
       "Paper size"
       <select value={studio.sheet.paper} on.change={studio.choose_paper(value)}>
         for size in Paper.all key size {
@@ -14,7 +14,7 @@ pub view Settings() {
         }
       </select>
     </label>
-    <label>
+    <label class="inline">
       "Thickness"
       <select value={studio.sheet.weight} on.change={studio.choose_weight(value)}>
         for weight in Weight.all key weight {

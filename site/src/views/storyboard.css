@@ -89,6 +89,7 @@ h3 {
 
 .block { height: 100%; border-radius: 2px; outline-offset: 3px; cursor: grab }
 .block:hover { outline: 1px dashed var(--selection) }
+.block[aria-current="true"], .block:focus-visible { outline: 2px solid var(--selection) }
 .block > svg { display: block; width: 100%; max-height: 100%; overflow: visible }
 
 @media (max-width: 44rem) {

@@ -6,6 +6,7 @@ import ../rules/folding
 import ../rules/layout { Placed }
 import ../studio
 import ./artwork { BlockArt }
+import ./editor
 
 live columns = List.filled_by(studio.sheet.fold.panel_count(), panel => {
   studio.placed.filter(placed => placed.panel == panel)
@@ -65,7 +66,18 @@ view PanelCard(board: sortable.board<Placed, Int>, number: Size, name: Str) {
 }
 
 view BlockCard(placed: Placed) {
-  <div class="block" data-block={placed.block.name()}>
+  <div
+    class="block"
+    id="block-{placed.id}"
+    role="button"
+    tabindex="0"
+    aria-label="Edit {placed.block.name()}"
+    aria-current={studio.selected?.id == placed.id}
+    data-block={placed.block.name()}
+    on.click={studio.select(placed.id)}
+    on.keydown.enter.prevent={editor.open(placed.id)}
+    on.keydown.space.prevent={editor.open(placed.id)}
+  >
     <svg viewBox="0 0 {placed.frame.width} {placed.frame.height}" aria-hidden="true">
       <BlockArt placed={placed}/>
     </svg>

@@ -1,0 +1,114 @@
+// The form for the block that's selected.
+import icons { Icon }
+import ../opening
+import ../rules/blocks { Kind, Motif }
+import ../rules/flyer { Item }
+import ../studio
+import ./artwork { drawing_of }
+
+// Selects a block and moves the focus to its form, for someone who is using the keys.
+pub fn open(id: Int) {
+  studio.select(id)
+  Window.focus("editor")
+}
+
+fn close(id: Int) {
+  studio.select(none)
+  Window.focus("block-{id}")
+}
+
+pub view Editor(item: Item) {
+  task turn_the_preview_to_it { opening.go_to(studio.sheet.fold.panels()[item.panel].step) }
+
+  <section
+    id="editor"
+    class="stack"
+    tabindex="-1"
+    aria-label="Selected block"
+    on.keydown.escape={close(item.id)}
+  >
+    <header class="row">
+      <h2>{item.block.kind.label}</h2>
+      <button class="ghost small end" on.click={studio.remove(item.id)}>
+        <Icon name={icons.trash_2}/>"Remove"
+      </button>
+      <button class="small" on.click={close(item.id)}>"Done"</button>
+    </header>
+    if item.block.kind == :picture { <Motifs item={item}/> } else { <Words item={item}/> }
+    <label class="inline">
+      "Panel"
+      <select value={item.panel} on.change={studio.move(item.id, value, studio.draft.items.size)}>
+        for number, panel in studio.sheet.fold.panels() key number {
+          <option value={number}>"{number + 1}. {panel.name}"</option>
+        }
+      </select>
+    </label>
+  </section>
+}
+
+// What a block's title, body and detail are called. Some kinds have no detail.
+table labels_for(kind: Kind) -> (Str, Str, Str?) {
+  :headline         => ("Name", "Tagline", "Line above")
+  :offer            => ("Name", "Description", "Price")
+  :hours            => ("Heading", "Days and times", none)
+  :coupon           => ("Deal", "Conditions", "Code")
+  :contact          => ("Heading", "Address and phone", none)
+  :note or :picture => ("Heading", "Text", none)
+}
+
+view Words(item: Item) {
+  (title, body, detail) = labels_for(item.block.kind)
+
+  <label class="inline">
+    {title}
+    <input
+      maxlength="80"
+      value={item.block.title}
+      on.input={studio.rewrite(item.id, it => it.title = value)}
+    />
+  </label>
+  <label>
+    {body}
+    <textarea
+      maxlength="1500"
+      value={item.block.body}
+      on.input={studio.rewrite(item.id, it => it.body = value)}
+    ></textarea>
+    if item.block.kind == :hours {
+      <small>"Write each on its own line, as in Sunday: 9–2."</small>
+    }
+  </label>
+  if detail is some(name) {
+    <label class="inline">
+      {name}
+      <input
+        maxlength="60"
+        value={item.block.detail}
+        on.input={studio.rewrite(item.id, it => it.detail = value)}
+      />
+    </label>
+  }
+  <label>
+    <input
+      type="checkbox"
+      role="switch"
+      checked={item.block.is_essential}
+      on.change={studio.rewrite(item.id, it => it.is_essential = checked)}
+    />
+    "Essential: warn if a coupon cuts it"
+  </label>
+}
+
+view Motifs(item: Item) {
+  <div class="motifs" role="group" aria-label="Drawing">
+    for motif in Motif.all key motif {
+      <button
+        aria-label={motif.name}
+        aria-pressed={motif == item.block.motif}
+        on.click={studio.rewrite(item.id, it => it.motif = motif)}
+      >
+        <Icon name={drawing_of(motif)}/>
+      </button>
+    }
+  </div>
+}

@@ -1,0 +1,54 @@
+import test_tabs { css, open_tab, wait }
+import ../helpers { blocks_on }
+
+with test_tabs
+
+test "what's typed appears on the flyer" {
+  tab = open_tab("/")
+  tab.click("Edit Free coffee")
+  tab.type("Deal", "Free tea")
+  tab.type("Conditions", "on Sundays")
+  tab.type("Code", "TEA")
+  expect tab.texts(css(".face [data-panel='3'] text"))[..3] == ["Free tea", "on Sundays", "TEA"]
+  tab.click("Edit Country loaf")
+  expect tab.value("Price") == "$6"
+}
+
+test "a block with no words can still be found" {
+  tab = open_tab("/")
+  tab.click("Edit Opening offers")
+  tab.type("Heading", "")
+  tab.click("Done")
+  tab.click("Edit Note")
+  expect tab.value("Heading") == ""
+}
+
+test "a block is sent to the foot of another panel, and then removed" {
+  tab = open_tab("/")
+  tab.click("Edit Picture: cake")
+  tab.click("pizza")
+  tab.type("Panel", "6. Back")
+  expect blocks_on(tab, 6) == ["Opening hours", "Find us", "Picture: pizza"]
+  tab.click("Remove")
+  expect blocks_on(tab, 6) == ["Opening hours", "Find us"]
+  expect tab.is_visible("Paper and colors")
+}
+
+test "the preview turns to the selected block, and the form follows it into a new fold" {
+  tab = open_tab("/")
+  tab.click("Edit Find us")
+  wait(3s)
+  expect tab.texts(css(".step[aria-pressed=true]")) == ["Turn it over"]
+  tab.click("Gate fold")
+  expect tab.value("Panel") == "7"
+  tab.click("Half fold")
+  expect tab.value("Panel") == "3"
+}
+
+test "Enter goes to a block's form, and Escape comes back" {
+  tab = open_tab("/")
+  tab.press_in("Edit Find us", "enter")
+  expect tab.is_focused(css("#editor"))
+  tab.press("escape")
+  expect tab.is_focused("Edit Find us")
+}

@@ -4,13 +4,14 @@ import ./views/editor { Editor }
 import ./views/settings { Settings }
 import ./views/stage { Stage }
 import ./views/storyboard { Storyboard }
+import ./views/tray { Tray }
 
 view Page() {
   <div class="maker">
     <header>
       <h1><Icon name={icons.map}/>"Folded Flyer Maker"</h1>
     </header>
-    <main><Stage/><Storyboard/></main>
+    <main><Stage/><Tray/><Storyboard/></main>
     <aside>
       if studio.selected is some(item) { <Editor key={item.id} item={item}/> } else { <Settings/> }
     </aside>

@@ -1,5 +1,5 @@
 // The flyer that's being made, and the changes that the views can ask for.
-import ./rules/blocks { Block }
+import ./rules/blocks { Block, Kind }
 import ./rules/cutting
 import ./rules/flyer { Flyer }
 import ./rules/folds { Fold }
@@ -26,6 +26,12 @@ pub fn choose_fold(fold: Fold) { change(it => rearranging.change_fold(edit it, f
 pub fn choose_paper(size: Paper) { change(it => it.paper = size) }
 pub fn choose_weight(weight: Weight) { change(it => it.weight = weight) }
 pub fn choose_theme(choice: Theme) { change(it => it.theme = choice) }
+
+pub fn add(kind: Kind, panel: Int, index: Int) {
+  var id: Int? = none
+  change(it => id = it.add(kind.example(), panel, index))
+  select(id)
+}
 
 pub fn move(id: Int, panel: Int, index: Int) { change(it => it.move(id, panel, index)) }
 pub fn remove(id: Int) { change(it => it.remove(id)) }

@@ -3,8 +3,8 @@
 import ./area { Area }
 import ./blocks { Block }
 import ./designs
-import ./flyer { Flyer }
-import ./folds { Side }
+import ./flyer { Flyer, cover }
+import ./folds { Fold, Side }
 import ./fonts { Font }
 import ./pen { Art, Line }
 import ./sheet { Sheet }
@@ -70,6 +70,15 @@ pub fn crowded_panels(all: [Placed]) -> List<Int> {
   }
 
   panels
+}
+
+// The panel that has the least on it. The cover counts only while it's bare.
+pub fn emptiest_panel(fold: Fold, all: [Placed]) -> Int {
+  loads = List.filled_by(fold.panel_count(), panel => {
+    (all.sum(placed => if placed.panel == panel { placed.art.height } else { 0 }), panel)
+  })
+
+  if loads[cover].0 == 0 { cover } else { loads[cover + 1..].sorted()[0].1 }
 }
 
 data Column { zoom: Int, frames: List<Area> }

@@ -1,5 +1,4 @@
 import ./blocks
-import ./folds { Fold }
 import ./helpers { lettered }
 
 test "blocks are stacked in the middle of their panel" {
@@ -22,6 +21,11 @@ test "a full panel shrinks its own type, and is reported once that's hard to rea
   expect snug[0].zoom == 100 and 75 < snug[1].zoom < 85
   expect crowded_panels(snug) == []
   expect crowded_panels(lay_out(lettered(:roll, ["a", "b".repeat(25)]))) == [1]
+}
+
+test "the emptiest panel is a bare cover, or else the first that has the least" {
+  expect emptiest_panel(:half, lay_out(lettered(:half, ["", "a", "", ""]))) == 0
+  expect emptiest_panel(:half, lay_out(lettered(:half, ["a", "bcd", "ef", "gh"]))) == 2
 }
 
 fn expect_nothing_cut_off(card: Flyer) {

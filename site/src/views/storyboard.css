@@ -24,6 +24,8 @@ h3 {
   box-shadow: 0 0 0 1px #8883, 0 2px 6px #0002;
 }
 
+.aimed { z-index: 1; outline: 3px solid var(--selection) }
+
 .vacant {
   position: absolute;
   inset: 0.6rem;

@@ -7,6 +7,7 @@ import ../rules/layout { Placed }
 import ../studio
 import ./artwork { BlockArt }
 import ./editor
+import ./tray
 
 live columns = List.filled_by(studio.sheet.fold.panel_count(), panel => {
   studio.placed.filter(placed => placed.panel == panel)
@@ -51,6 +52,7 @@ view PanelCard(board: sortable.board<Placed, Int>, number: Size, name: Str) {
   <div class="panel" style.--width={studio.sheet.panel_area(number).width} style.--between={@gap}>
     <div
       class="paper"
+      class.aimed={tray.target?.panel == number}
       data-paper={number + 1}
       style.--ground={@colors.ground}
       style.--ink={@colors.ink}

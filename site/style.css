@@ -8,7 +8,7 @@
   --cream: #fbf6ea;
   --highlight: #ffd98a;
   --selection: #2f9e8b;
-  --alarm: #d11a2a;
+  --alarm: #ee3345;
 }
 
 @media screen {

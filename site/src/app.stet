@@ -5,15 +5,18 @@ import ./views/settings { Settings }
 import ./views/stage { Stage }
 import ./views/storyboard { Storyboard }
 import ./views/tray { Tray }
+import ./views/warnings { WarningCount, Warnings }
 
 view Page() {
   <div class="maker">
     <header>
       <h1><Icon name={icons.map}/>"Folded Flyer Maker"</h1>
+      <WarningCount/>
     </header>
     <main><Stage/><Tray/><Storyboard/></main>
     <aside>
       if studio.selected is some(item) { <Editor key={item.id} item={item}/> } else { <Settings/> }
+      <Warnings/>
     </aside>
   </div>
 }

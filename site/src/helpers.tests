@@ -9,3 +9,10 @@ pub fn blocks_on(tab: BrowserTab, number: Int) -> List<Text> {
 }
 
 pub fn all_blocks(tab: BrowserTab) -> List<Text> { tab.texts(css(".paper .block .sr-only")) }
+
+// `panel` is its number and its name, as in "6. Back".
+pub fn send(tab: BrowserTab, name: Str, panel: Str) {
+  tab.press_in("Edit {name}", "enter")
+  tab.type("Panel", panel)
+  tab.click("Done")
+}

@@ -15,7 +15,6 @@ li { flex-basis: 0; margin: 0; font-size: clamp(0.65rem, 1.2cqw, 0.8rem); line-h
 small { display: block; color: var(--highlight); font-size: inherit }
 
 .crease { stroke: #999; stroke-width: 6; stroke-dasharray: 30 24 }
-.hole { fill: #4b5d7a18; stroke: #4b5d7a; stroke-width: 6; stroke-dasharray: 6 18 }
 
 @media (max-width: 44rem) {
   figcaption, li { font-size: 0.65rem }

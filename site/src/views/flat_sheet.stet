@@ -1,10 +1,10 @@
 // Both sides of the unfolded sheet, with each panel's width and the holes that coupons leave.
 import extra/zoomable { Zoomable }
-import ../rules/cutting
 import ../rules/folds { Side }
 import ../rules/paper { millimeters }
 import ../studio
-import ./artwork { PanelArt, Rectangle }
+import ./artwork { PanelArt }
+import ./cut_shadows { CutShadows }
 
 pub view FlatSheet() {
   <Zoomable label="Both sides of the sheet" fills>
@@ -27,9 +27,7 @@ view SheetSide(side: Side) {
         x = studio.sheet.panel_area(number).x
         <line class="crease" x1={x} x2={x} y2={size.height}/>
       }
-      for placed in studio.placed if placed.block.kind == :coupon and placed.side != side {
-        <Rectangle class="hole" bounds={cutting.hole_behind(studio.sheet, placed)}/>
-      }
+      <CutShadows side={side}/>
     </svg>
     <ol>
       for number in numbers { <PanelLabel number={number}/> }

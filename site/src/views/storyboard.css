@@ -24,6 +24,7 @@ h3 {
   box-shadow: 0 0 0 1px #8883, 0 2px 6px #0002;
 }
 
+.overlay { position: absolute; inset: 0; width: 100%; height: 100%; pointer-events: none }
 .aimed { z-index: 1; outline: 3px solid var(--selection) }
 
 .vacant {

@@ -6,6 +6,7 @@ import ../rules/folding
 import ../rules/layout { Placed }
 import ../studio
 import ./artwork { BlockArt }
+import ./cut_shadows { CutShadows }
 import ./editor
 import ./tray
 
@@ -41,6 +42,7 @@ pub view Storyboard() {
 }
 
 view PanelCard(board: sortable.board<Placed, Int>, number: Size, name: Str) {
+  live bounds = studio.sheet.panel_area(number)
   live colors = studio.theme.colors(number == cover)
   live contents = @columns[number]
   live gap = if @contents is [first, second, ..] {
@@ -49,7 +51,7 @@ view PanelCard(board: sortable.board<Placed, Int>, number: Size, name: Str) {
     0
   }
 
-  <div class="panel" style.--width={studio.sheet.panel_area(number).width} style.--between={@gap}>
+  <div class="panel" style.--width={@bounds.width} style.--between={@gap}>
     <div
       class="paper"
       class.aimed={tray.target?.panel == number}
@@ -61,6 +63,13 @@ view PanelCard(board: sortable.board<Placed, Int>, number: Size, name: Str) {
       <sortable.Column board={board} index={number} label="Panel {number + 1}, {name}">
         view row(placed) { <BlockCard placed={placed}/> }
       </sortable.Column>
+      <svg
+        class="overlay"
+        viewBox="{@bounds.x} 0 {@bounds.width} {@bounds.height}"
+        aria-hidden="true"
+      >
+        <CutShadows side={studio.sheet.fold.panels()[number].side}/>
+      </svg>
       if board.rows(number).is_empty() { <p class="vacant">"Drop a block here"</p> }
     </div>
     <p class="name"><span class="panel-number">"{number + 1}"</span>" {name}"</p>

@@ -1,0 +1,22 @@
+// Shows on one side of the sheet where the other side's coupons are cut out. It's never printed.
+import ../rules/cutting
+import ../rules/folds { Side }
+import ../studio
+import ./artwork { Rectangle }
+
+pub view CutShadows(side: Side) {
+  for coupon in studio.placed if coupon.block.kind == :coupon and coupon.side != side {
+    hole = cutting.hole_behind(studio.sheet, coupon)
+    <g class="shadow" class.harmful={studio.clashes.any(clash => clash.coupon == coupon.id)}>
+      <Rectangle class="hole" bounds={hole}/>
+      <text transform="translate({hole.right() + 14} {hole.y + hole.height / 2}) rotate(90)">
+        "coupon behind"
+      </text>
+    </g>
+  }
+  for victim in studio.placed if victim.side == side {
+    for clash in studio.clashes if clash.victim == victim.id key clash.coupon {
+      for at, line in clash.lines key at { <Rectangle class="lost" bounds={victim.area_of(line)}/> }
+    }
+  }
+}

@@ -1,0 +1,18 @@
+section { --gap: 0.6rem; outline: none }
+
+.finding {
+  display: grid;
+  grid-template-columns: auto minmax(0, 1fr);
+  gap: 0.5rem;
+  padding: 0.7rem;
+  border-radius: 0.5rem;
+  background: color-mix(in srgb, var(--mood) 11%, var(--card));
+}
+
+.finding > :global(svg) { margin-top: 0.15rem; color: var(--mood) }
+.cut { --mood: var(--alarm) }
+.crowded { --mood: #c07c00 }
+.clear { --mood: var(--selection) }
+
+p { margin: 0; font-size: 0.85rem; overflow-wrap: anywhere }
+.row { --gap: 0.25rem; grid-column: 1 / 3; justify-content: end }

@@ -1,0 +1,63 @@
+// What's wrong with the flyer: coupons that cut through essential text, and panels that are too
+// full.
+import icons { Icon }
+import ../rules/cutting { Clash }
+import ../studio
+
+const quoted_lines = 3
+
+live count = studio.clashes.size + studio.crowded.size
+
+// This is for the top of the page, since the warnings themselves may be scrolled out of sight.
+pub view WarningCount() {
+  <span role="status">
+    if @count > 0 {
+      <button class="danger small" on.click={Window.scroll_into_view("checks")}>
+        <Icon name={icons.triangle_alert}/>{@count.with_noun("warning", "warnings")}
+      </button>
+    }
+  </span>
+}
+
+pub view Warnings() {
+  <section id="checks" class="stack" tabindex="-1">
+    <h2>"Before you print"</h2>
+    for clash in studio.clashes key (clash.coupon, clash.victim) {
+      <div class="finding cut">
+        <Icon name={icons.scissors}/>
+        <p>{describe_clash(clash)}</p>
+        <div class="row">
+          <button
+            class="small ghost"
+            on.click={studio.rewrite(clash.victim, it => it.is_essential = false)}
+          >
+            "It's not essential"
+          </button>
+        </div>
+      </div>
+    }
+    for panel in studio.crowded {
+      <div class="finding crowded">
+        <Icon name={icons.triangle_alert}/><p>{describe_crowding(panel)}</p>
+      </div>
+    }
+    if studio.clashes.is_empty() {
+      <div class="finding clear">
+        <Icon name={icons.circle_check}/><p>"No coupon cuts through essential text."</p>
+      </div>
+    }
+  </section>
+}
+
+pub fn describe_clash(clash: Clash) -> Text {
+  coupon = studio.draft.item(clash.coupon) else panic("a clash's coupon is on the flyer")
+  victim = studio.draft.item(clash.victim) else panic("a clash's victim is on the flyer")
+  words = clash.lines[..min(clash.lines.size, quoted_lines)].map(line => line.text).join(" / ")
+  quote = if clash.lines.size > quoted_lines { "{words}…" } else { words }
+  "Cutting out “{coupon.block.name()}” cuts into “{victim.block.name()}” on panel "
+    + "{victim.panel + 1}, where it says “{quote}”"
+}
+
+pub fn describe_crowding(panel: Int) -> Text {
+  "Panel {panel + 1} is so full that its type is hard to read. Move a block off it."
+}

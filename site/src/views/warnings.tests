@@ -1,0 +1,60 @@
+import test_tabs { css, open_tab }
+import ../helpers { send }
+
+with test_tabs
+
+const all_clear = "No coupon cuts through essential text."
+
+test "hours behind the coupons bring warnings, which go when the hours do" {
+  tab = open_tab("/")
+  expect tab.is_visible(all_clear)
+  send(tab, "Opening hours", "5. Inside right")
+  expect tab.texts(css(".cut p")) == [
+    "Cutting out “Free coffee” cuts into “Opening hours” on panel 5, where it says “Opening hours”",
+    "Cutting out “$2 off” cuts into “Opening hours” on panel 5, where it says "
+      + "“Opening hours / Tue–Fri / 7am–5pm…”",
+  ]
+  expect tab.is_visible("2 warnings") and not tab.is_visible(all_clear)
+  send(tab, "Opening hours", "6. Back")
+  expect tab.is_visible(all_clear) and tab.count(css(".cut")) == 0
+}
+
+test "a new fold can bring a warning" {
+  tab = open_tab("/")
+  tab.click("Half fold")
+  expect tab.has_text(css(".cut"), "cuts into “Early Bird Bakery” on panel 1")
+}
+
+test "the owner decides what's essential" {
+  tab = open_tab("/")
+  tab.press_in("Edit Cakes to order", "enter")
+  tab.click("Essential: warn if a coupon cuts it")
+  expect tab.count(css(".cut")) == 2
+  tab.click(css(".cut:first-of-type .ghost"))
+  expect tab.is_visible(all_clear) and not tab.is_checked("Essential: warn if a coupon cuts it")
+}
+
+test "a coupon's hole is drawn where the coupon is, in mirror image" {
+  tab = open_tab("/")
+  tab.click("Flat sheet")
+  outside = tab.bounding_box(css(".side-outside > svg"))
+  inside = tab.bounding_box(css(".side-inside > svg"))
+  holes = tab.bounding_boxes(css(".side-inside .hole"))
+  expect holes.size == 2 and tab.count(css(".side-outside .hole")) == 0
+  for at, coupon in tab.bounding_boxes(css(".side-outside .cut-line")) {
+    from_left = coupon.x + coupon.width / 2.0 - outside.x
+    from_right = inside.x + inside.width - holes[at].x - holes[at].width / 2.0
+    expect (from_left - from_right).abs() < 1.0
+    expect (coupon.y + coupon.height / 2.0 - holes[at].y - holes[at].height / 2.0).abs() < 1.0
+  }
+}
+
+test "a panel that's too full is reported, and still shows its last line" {
+  tab = open_tab("/")
+  tab.press_in("Edit Find us", "enter")
+  tab.type("Address and phone", "x\n".repeat(45) + "last")
+  expect tab.texts(css(".crowded p"))
+    == ["Panel 6 is so full that its type is hard to read. Move a block off it."]
+  expect tab.texts(css(".face [data-panel='6'] text")).last() == "last"
+  expect tab.is_visible("1 warning")
+}

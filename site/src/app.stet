@@ -1,4 +1,5 @@
 import icons { Icon }
+import widgets/toasts
 import ./studio
 import ./views/editor { Editor }
 import ./views/settings { Settings }
@@ -18,5 +19,6 @@ view Page() {
       if studio.selected is some(item) { <Editor key={item.id} item={item}/> } else { <Settings/> }
       <Warnings/>
     </aside>
+    <toasts.ToastList/>
   </div>
 }

@@ -1,7 +1,9 @@
 // What's wrong with the flyer: coupons that cut through essential text, and panels that are too
 // full.
 import icons { Icon }
+import widgets/toasts
 import ../rules/cutting { Clash }
+import ../rules/safe_spots
 import ../studio
 
 const quoted_lines = 3
@@ -27,6 +29,7 @@ pub view Warnings() {
         <Icon name={icons.scissors}/>
         <p>{describe_clash(clash)}</p>
         <div class="row">
+          <button class="small" on.click={move_to_safety(clash.coupon)}>"Move the coupon"</button>
           <button
             class="small ghost"
             on.click={studio.rewrite(clash.victim, it => it.is_essential = false)}
@@ -47,6 +50,17 @@ pub view Warnings() {
       </div>
     }
   </section>
+}
+
+fn move_to_safety(coupon: Int) {
+  spot = safe_spots.nearest(studio.draft, coupon) else {
+    advice = "Try another fold, or move the text that's behind it."
+    toasts.show("There's no safe place for this coupon. {advice}", kind: :warning, duration: 9s)
+    return
+  }
+
+  studio.move(coupon, spot.panel, spot.index)
+  toasts.show("The coupon is now in a safe place on panel {spot.panel + 1}.", kind: :success)
 }
 
 pub fn describe_clash(clash: Clash) -> Text {

@@ -1,5 +1,5 @@
 import test_tabs { css, open_tab }
-import ../helpers { send }
+import ../helpers { blocks_on, send }
 
 with test_tabs
 
@@ -23,6 +23,15 @@ test "a new fold can bring a warning" {
   tab = open_tab("/")
   tab.click("Half fold")
   expect tab.has_text(css(".cut"), "cuts into “Early Bird Bakery” on panel 1")
+}
+
+test "a coupon is moved to safety on request" {
+  tab = open_tab("/")
+  send(tab, "$2 off", "2. Inside left")
+  tab.click("Move the coupon")
+  expect blocks_on(tab, 2) == ["$2 off", "Hello, neighbor", "Picture: croissant"]
+  expect tab.is_visible(all_clear)
+  expect tab.has_text(css(".toast"), "The coupon is now in a safe place on panel 2.")
 }
 
 test "the owner decides what's essential" {

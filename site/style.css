@@ -33,3 +33,11 @@ label.inline > * { grid-area: 1 / 2; margin: 0 }
   font-weight: 700;
   line-height: 1;
 }
+
+@page a4 { size: 297mm 210mm; margin: 0 }
+@page letter { size: 279.4mm 215.9mm; margin: 0 }
+@page legal { size: 355.6mm 215.9mm; margin: 0 }
+
+:root:has(.paper-a4) { page: a4 }
+:root:has(.paper-letter) { page: letter }
+:root:has(.paper-legal) { page: legal }

@@ -9,12 +9,11 @@ header {
   display: flex;
   flex-wrap: wrap;
   align-items: center;
-  justify-content: space-between;
   gap: 0.5rem;
   padding: 0.6rem 1rem;
 }
 
-h1 { display: flex; align-items: center; gap: 0.5rem; margin: 0; font-size: 1.35rem }
+h1 { display: flex; align-items: center; gap: 0.5rem; margin: 0 auto 0 0; font-size: 1.35rem }
 h1 :global(svg) { color: var(--primary-text) }
 
 main { grid-column: 1; display: grid; align-content: start; gap: 0.75rem; padding: 0 1rem 1rem }
@@ -36,4 +35,8 @@ aside {
 @media (max-width: 62rem) {
   .maker { display: block }
   aside { position: static; height: auto; border-left: 0; border-top: 1px solid var(--border) }
+}
+
+@media print {
+  .maker { display: none }
 }

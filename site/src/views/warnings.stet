@@ -8,7 +8,7 @@ import ../studio
 
 const quoted_lines = 3
 
-live count = studio.clashes.size + studio.crowded.size
+pub live count = studio.clashes.size + studio.crowded.size
 
 // This is for the top of the page, since the warnings themselves may be scrolled out of sight.
 pub view WarningCount() {

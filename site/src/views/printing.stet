@@ -1,0 +1,112 @@
+// The two pages that go to the printer, and the dialog that explains them.
+import icons { Icon }
+import widgets/dialog
+import ../rules/folds { Side }
+import ../rules/instructions
+import ../studio
+import ./artwork { PanelArt }
+import ./warnings
+
+// A mark is long enough to show past the edge that a printer leaves blank.
+const mark_length = 90
+
+table Flip   | label: Str {
+  short_edge | "Short edge"
+  long_edge  | "Long edge"
+}
+
+var flip = Flip.short_edge
+
+pub view PrintButton() {
+  var is_open = false
+
+  action print() {
+    skip if running
+
+    // A dialog that's still open would be printed in place of the flyer.
+    @is_open = false
+    await next_draw()
+    Window.print()
+  }
+
+  <button class="primary" on.click={@is_open = true}><Icon name={icons.printer}/>"Print…"</button>
+  if @is_open {
+    <dialog.Dialog class="print-dialog" aria-label="Print your flyer" on.close={@is_open = false}>
+      <h2>"Print your flyer"</h2>
+      <div class="proofs">
+        for side in Side.all key side { <PrintedSide side={side}/> }
+      </div>
+      <Reminders/>
+      <Advice/>
+      <footer class="row">
+        <button class="end" on.click={@is_open = false}>"Cancel"</button>
+        <button class="primary" on.click={print()}>
+          if warnings.count > 0 { "Print anyway" } else { "Print" }
+        </button>
+      </footer>
+    </dialog.Dialog>
+  }
+}
+
+view Reminders() {
+  if warnings.count == 0 { return }
+  <ul class="reminders">
+    for at, clash in studio.clashes key at { <li>{warnings.describe_clash(clash)}</li> }
+    for panel in studio.crowded { <li>{warnings.describe_crowding(panel)}</li> }
+  </ul>
+}
+
+view Advice() {
+  <div class="advice">
+    <div class="stack">
+      <h3>"Print"</h3>
+      <p>"Use {studio.sheet.paper.label} paper, on both sides, at 100% scale with no margins."</p>
+      <label>
+        "My printer flips the sheet on its"
+        <select value={edit @flip}>
+          for choice in Flip.all key choice { <option value={choice.name}>{choice.label}</option> }
+        </select>
+      </label>
+    </div>
+    <div class="stack">
+      <h3>"Fold"</h3>
+      <p>"Lay the sheet down with the cover against the table."</p>
+      <ol>
+        for sentence in instructions.in_words(studio.sheet) { <li>{sentence}</li> }
+      </ol>
+    </div>
+  </div>
+}
+
+// This shows only on paper. It's always drawn, so that the browser's own Print command works too.
+pub view Printout() {
+  <div class="printout paper-{studio.sheet.paper.name}">
+    for side in Side.all key side { <PrintedSide side={side}/> }
+  </div>
+}
+
+view PrintedSide(side: Side) {
+  size = studio.sheet.paper
+
+  // A sheet that's flipped on its long edge comes back with its top at the bottom.
+  turn = if side == :inside and @flip == :long_edge { 180 } else { 0 }
+
+  <svg
+    class={side.name}
+    width="{F64(size.width) / 10.0}mm"
+    height="{F64(size.height) / 10.0}mm"
+    viewBox="0 0 {size.width} {size.height}"
+    role="img"
+    aria-label="{side.label}, with fold marks"
+  >
+    <g transform="rotate({turn} {F64(size.width) / 2.0} {F64(size.height) / 2.0})">
+      for number in studio.sheet.panels_on(side) { <PanelArt number={number}/> }
+      for at, x in instructions.fold_marks(studio.sheet, side) key at {
+        <path class="fold-mark" d="M{x} 0 v{mark_length} M{x} {size.height} v-{mark_length}"/>
+        if side == :inside {
+          <text class="fold-number" x={x + 8} y={mark_length - 8}>"{at + 1}"</text>
+        }
+      }
+    </g>
+  </svg>
+}

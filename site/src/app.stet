@@ -1,6 +1,9 @@
 import icons { Icon }
+import widgets/shortcuts
 import widgets/toasts
+import widgets/tooltips
 import ./studio
+import ./views/commands { UndoButtons }
 import ./views/editor { Editor }
 import ./views/printing { PrintButton, Printout }
 import ./views/settings { Settings }
@@ -10,11 +13,14 @@ import ./views/tray { Tray }
 import ./views/warnings { WarningCount, Warnings }
 
 view Page() {
-  <div>
+  var listener = shortcuts.Listener()
+
+  <div on.keydown={if @listener.press(event, commands.keys) is some(command) { commands.run(command) }}>
     <div class="maker">
       <header>
         <h1><Icon name={icons.map}/>"Folded Flyer Maker"</h1>
         <WarningCount/>
+        <UndoButtons/>
         <PrintButton/>
       </header>
       <main><Stage/><Tray/><Storyboard/></main>
@@ -23,6 +29,7 @@ view Page() {
         <Warnings/>
       </aside>
       <toasts.ToastList/>
+      <tooltips.Tooltips/>
     </div>
     <Printout/>
   </div>

@@ -1,4 +1,7 @@
-// The flyer that's being made, and the changes that the views can ask for.
+// The flyer that's being made, which is saved in the browser, and the changes that the views can
+// ask for.
+import storage
+import extra/undo { History }
 import ./rules/blocks { Block, Kind }
 import ./rules/cutting
 import ./rules/flyer { Flyer }
@@ -9,7 +12,18 @@ import ./rules/rearranging
 import ./rules/samples
 import ./rules/themes { Theme }
 
-pub var draft = samples.bakery()
+// Undo mustn't take back what another tab has done.
+live store = storage.slot("flyer", samples.bakery(), on.outside_change: forget_history())
+
+var history = History<Flyer>.new(max_steps: 200)
+
+// The block that's being typed in. All of that typing is one step to undo.
+var typing_in: Int? = none
+
+pub live can_undo = @history.can_undo()
+pub live can_redo = @history.can_redo()
+
+pub live draft = @store.value
 pub live sheet = @draft.sheet()
 pub live theme = @draft.theme
 pub live placed = layout.lay_out(@draft)
@@ -19,11 +33,43 @@ pub live crowded = layout.crowded_panels(@placed)
 var selected_id: Int? = none
 pub live selected = @draft.items.first_where(item => item.id == @selected_id)
 
-pub fn select(id: Int?) { @selected_id = id }
+pub fn select(id: Int?) {
+  @selected_id = id
+  @typing_in = none
+}
 
-fn change(make_change: fn(edit Flyer)) { make_change(edit @draft) }
+fn change(make_change: fn(edit Flyer), typed_block: Int? = none) {
+  @store.read_again()
+  var changed = copy @draft
+  make_change(edit changed)
+  if changed == @draft { return }
+  if typed_block is none or typed_block != @typing_in { @history.record(@draft) }
+  @typing_in = typed_block
+  @store.set(changed)
+}
 
-pub fn choose_fold(fold: Fold) { change(it => rearranging.change_fold(edit it, fold)) }
+fn forget_history() {
+  @history.clear()
+  @typing_in = none
+}
+
+pub fn step_back() {
+  @store.read_again()
+  var restored = copy @draft
+  if @history.undo(edit restored) { @store.set(restored) }
+  @typing_in = none
+}
+
+pub fn step_forward() {
+  @store.read_again()
+  var restored = copy @draft
+  if @history.redo(edit restored) { @store.set(restored) }
+}
+
+pub fn choose_fold(fold: Fold) {
+  if fold != @draft.fold { change(it => rearranging.change_fold(edit it, fold)) }
+}
+
 pub fn choose_paper(size: Paper) { change(it => it.paper = size) }
 pub fn choose_weight(weight: Weight) { change(it => it.weight = weight) }
 pub fn choose_theme(choice: Theme) { change(it => it.theme = choice) }
@@ -37,8 +83,8 @@ pub fn add(kind: Kind, panel: Int, index: Int) {
 pub fn move(id: Int, panel: Int, index: Int) { change(it => it.move(id, panel, index)) }
 pub fn remove(id: Int) { change(it => it.remove(id)) }
 
-pub fn rewrite(id: Int, reword: fn(edit Block)) {
+pub fn rewrite(id: Int, reword: fn(edit Block), is_typed: Bool = false) {
   var block = (@draft.item(id) else return).block
   reword(edit block)
-  change(it => it.rewrite(id, block))
+  change(it => it.rewrite(id, block), typed_block: if is_typed { id } else { none })
 }

@@ -1,4 +1,5 @@
 // The things that an owner puts on a flyer.
+import json { Json }
 
 // `is_essential` is how a new block of this kind starts out, and the owner can change it.
 pub table Kind | label: Str | is_essential: Bool {
@@ -39,6 +40,10 @@ pub data Block {
   motif: Motif = :shop,
   is_essential: Bool,
 }
+
+Kind is Json
+Motif is Json
+Block is Json
 
 pub fn Block.new(kind: Kind, title: Str = "", body: Str = "", detail: Str = "") -> Block {
   Block { kind, title, body, detail, is_essential: kind.is_essential }

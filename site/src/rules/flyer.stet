@@ -1,4 +1,5 @@
 // A flyer's blocks, in the order that a customer finds them, and the changes that can be made.
+import json { Json }
 import ./blocks { Block }
 import ./folds { Fold }
 import ./paper { Paper, Weight }
@@ -28,6 +29,10 @@ pub type Flyer {
       @items[earlier].id != @items[later].id and @items[earlier].panel <= @items[later].panel
     }
   }
+
+// Saved text that breaks those claims isn't loaded.
+pub Flyer is Json
+Item is Json
 
 pub fn Flyer.new(fold: Fold) -> Flyer { Flyer { fold } }
 

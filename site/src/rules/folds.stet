@@ -2,6 +2,7 @@
 //
 // Creases divide a sheet into leaves, which are counted from the left while the inside faces up.
 // Each leaf carries two panels, one on each side of the paper.
+import json { Json }
 import ./paper { SheetLength, Tuck }
 
 pub type LeafCount = Int where 2 <= it <= 4
@@ -12,6 +13,8 @@ pub table Fold | label: Str | leaves: LeafCount | summary: Str {
   zigzag       | "Zigzag"   | 3                 | "Pulls out in pleats"
   gate         | "Gate"     | 4                 | "Two doors inside"
 }
+
+Fold is Json
 
 pub fn Fold.panel_count(self) -> Int { 2 * @leaves }
 

@@ -2,6 +2,7 @@
 //
 // Every length in the rules is a whole number of tenths of a millimeter. Metric and American sheets
 // are both exact in that unit, so adding up panels never meets a rounding error.
+import json { Json }
 
 pub type SheetLength = Int where 1000 <= it <= 10_000
 pub type Tuck = Int where 1 <= it <= 100
@@ -19,6 +20,9 @@ pub table Weight | label: Str       | tuck: Tuck {
   brochure       | "Brochure paper" | 30
   card           | "Thin card"      | 40
 }
+
+Paper is Json
+Weight is Json
 
 // Writes a length in millimeters, with nothing rounded away.
 pub fn millimeters(length: Int) -> Text {

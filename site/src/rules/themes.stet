@@ -1,4 +1,5 @@
 // The looks that a flyer can have.
+import json { Json }
 import ./fonts { Font }
 
 pub data Colors { ground: Literal, ink: Literal, accent: Literal }
@@ -11,6 +12,8 @@ pub table Theme | label: Str  | headings: Font | deep: Literal | accent: Literal
   plum          | "Plum"      | :sans_bold     | "#3d1a4a"     | "#8e2fa8"       | "#8fe3cf"
   plain         | "Ink saver" | :sans_bold     | "#1a1a1a"     | "#1a1a1a"       | "#1a1a1a"
 }
+
+Theme is Json
 
 const white = "#ffffff"
 

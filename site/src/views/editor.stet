@@ -64,7 +64,7 @@ view Words(item: Item) {
     <input
       maxlength="80"
       value={item.block.title}
-      on.input={studio.rewrite(item.id, it => it.title = value)}
+      on.input={studio.rewrite(item.id, it => it.title = value, is_typed: true)}
     />
   </label>
   <label>
@@ -72,7 +72,7 @@ view Words(item: Item) {
     <textarea
       maxlength="1500"
       value={item.block.body}
-      on.input={studio.rewrite(item.id, it => it.body = value)}
+      on.input={studio.rewrite(item.id, it => it.body = value, is_typed: true)}
     ></textarea>
     if item.block.kind == :hours {
       <small>"Write each on its own line, as in Sunday: 9–2."</small>
@@ -84,7 +84,7 @@ view Words(item: Item) {
       <input
         maxlength="60"
         value={item.block.detail}
-        on.input={studio.rewrite(item.id, it => it.detail = value)}
+        on.input={studio.rewrite(item.id, it => it.detail = value, is_typed: true)}
       />
     </label>
   }

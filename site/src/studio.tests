@@ -1,0 +1,68 @@
+import test_tabs { BrowserTab, css, open_tab }
+import ./helpers { all_blocks, blocks_on, send }
+
+with test_tabs
+
+fn chosen_fold(tab: BrowserTab) -> Text { tab.name_of(css(".fold-picker [aria-pressed=true]")) }
+
+test "a reload keeps the flyer, and its arrangement for another fold" {
+  tab = open_tab("/")
+  send(tab, "Country loaf", "2. Inside left")
+  tab.click("Gate fold")
+  tab.reload()
+  expect chosen_fold(tab) == "Gate fold"
+  tab.click("Roll fold")
+  expect blocks_on(tab, 2) == ["Hello, neighbor", "Picture: croissant", "Country loaf"]
+}
+
+test "a burst of typing is one step to undo, and choosing the same fold is none" {
+  tab = open_tab("/")
+  tab.click("Roll fold")
+  tab.press_in("Edit Find us", "enter")
+  tab.type("Heading", "Visit")
+  tab.click("Half fold")
+  tab.click("Undo")
+  expect chosen_fold(tab) == "Roll fold" and tab.value("Heading") == "Visit"
+  tab.click("Undo")
+  expect tab.value("Heading") == "Find us" and tab.is_disabled("Undo")
+  tab.click("Redo")
+  expect tab.value("Heading") == "Visit"
+}
+
+test "Delete removes the selected block, but not from inside a field" {
+  tab = open_tab("/")
+  tab.press_in("Edit Find us", "enter")
+  tab.press_in("Heading", "delete")
+  expect blocks_on(tab, 6).size == 2
+  tab.press_in("Done", "delete")
+  expect blocks_on(tab, 6) == ["Opening hours"]
+  tab.press("ctrl+z")
+  expect blocks_on(tab, 6).size == 2
+}
+
+test "two tabs share one flyer, and neither can undo the other's work" {
+  (first, second) = (open_tab("/"), open_tab("/"))
+  first.press_in("Edit Find us", "enter")
+  first.type("Heading", "Visit")
+  second.press_in("Edit Visit", "enter")
+  second.click("Remove")
+  expect blocks_on(first, 6) == ["Opening hours"]
+  expect first.is_disabled("Undo") and first.is_visible("Paper and colors")
+}
+
+test "saved text that puts a block on a missing panel isn't loaded" {
+  tab = open_tab("/")
+  tab.click("Gate fold")
+  saved = tab.stored(:local, "flyer") else panic("nothing was saved")
+  tab.store(:local, "flyer", saved.replace(`"gate"`, `"half"`))
+  tab.reload()
+  expect chosen_fold(tab) == "Roll fold" and all_blocks(tab).size == 16
+}
+
+test "the page goes on working when the browser can't save" {
+  tab = open_tab("/")
+  tab.set_storage_full(true)
+  tab.click("Gate fold")
+  tab.click("Fern")
+  expect chosen_fold(tab) == "Gate fold"
+}

@@ -1,0 +1,29 @@
+// Undo, redo and the other things that have keyboard shortcuts.
+import icons { Icon }
+import widgets/shortcuts
+import ../studio
+
+pub type Command = undo | redo | remove
+
+pub const keys: List<shortcuts.Command<Command>> = [
+  shortcuts.Command { id: Command.undo, label: "Undo", keys: "mod+z" },
+  shortcuts.Command { id: Command.redo, label: "Redo", keys: "mod+shift+z" },
+  shortcuts.Command { id: Command.remove, label: "Remove the selected block", keys: "delete" },
+]
+
+pub fn run(command: Command) {
+  match command {
+    :undo => studio.step_back()
+    :redo => studio.step_forward()
+    :remove => if studio.selected is some(item) { studio.remove(item.id) }
+  }
+}
+
+pub view UndoButtons() {
+  <button class="ghost icon" aria-label="Undo" data-tip="Undo" disabled={not studio.can_undo} on.click={run(:undo)}>
+    <Icon name={icons.undo_2}/>
+  </button>
+  <button class="ghost icon" aria-label="Redo" data-tip="Redo" disabled={not studio.can_redo} on.click={run(:redo)}>
+    <Icon name={icons.redo_2}/>
+  </button>
+}

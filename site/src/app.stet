@@ -4,6 +4,7 @@ import widgets/toasts
 import widgets/tooltips
 import ./studio
 import ./views/commands { UndoButtons }
+import ./views/documents { DocumentButtons }
 import ./views/editor { Editor }
 import ./views/printing { PrintButton, Printout }
 import ./views/settings { Settings }
@@ -20,6 +21,7 @@ view Page() {
       <header>
         <h1><Icon name={icons.map}/>"Folded Flyer Maker"</h1>
         <WarningCount/>
+        <DocumentButtons/>
         <UndoButtons/>
         <PrintButton/>
       </header>

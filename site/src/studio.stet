@@ -88,3 +88,15 @@ pub fn rewrite(id: Int, reword: fn(edit Block), is_typed: Bool = false) {
   reword(edit block)
   change(it => it.rewrite(id, block), typed_block: if is_typed { id } else { none })
 }
+
+pub fn open(other: Flyer) {
+  change(it => it = other)
+  select(none)
+}
+
+// The paper stays as it is, since that's what the owner has in her printer.
+pub fn start_from(take template: Flyer) {
+  template.paper = @draft.paper
+  template.weight = @draft.weight
+  open(template)
+}

@@ -56,3 +56,57 @@ pub fn bakery() -> Flyer {
     ],
   ])
 }
+
+pub fn florist() -> Flyer {
+  assemble(:gate, :fern, [
+    [picture(:flower), Block(:headline, "Petal & Stem", body: "Spring is just inside")],
+    [
+      Block(:note, "Grown close by", body: "Every stem comes from a farm in the valley."),
+      picture(:sprout),
+    ],
+    [
+      Block(:note, "Tied by hand", body: "Tell us who it's for, and we'll do the rest."),
+      picture(:gift),
+    ],
+    [picture(:scissors), Block(:coupon, "15% off", body: "your first bouquet", detail: "BLOOM")],
+    [
+      Block(:note, "Bouquets"),
+      Block(:offer, "Tulips", body: "Twenty stems, in any colors.", detail: "$18"),
+      Block(:offer, "Peonies", body: "Here for six weeks only.", detail: "$32"),
+      Block(:offer, "Meadow", body: "Whatever looks best today.", detail: "$24"),
+    ],
+    [
+      Block(:note, "Plants"),
+      Block(:offer, "Ferns", body: "Happy in a dim corner.", detail: "$12"),
+      Block(:offer, "Herbs", body: "Three pots for a windowsill.", detail: "$9"),
+      Block(:offer, "Orchids", body: "Easier than they look.", detail: "$28"),
+    ],
+    [picture(:flower), Block(:coupon, "Free vase", body: "when you spend $40", detail: "VASE")],
+    [
+      Block(:hours, "Open", body: "Mon–Sat: 9–6\nSunday: 10–2"),
+      Block(:contact, "Visit", body: "4 Orchard Row\n555-0177"),
+    ],
+  ])
+}
+
+pub fn bike_shop() -> Flyer {
+  assemble(:half, :harbor, [
+    [picture(:bike), Block(:headline, "Spoke Folk", body: "In by ten, riding by five")],
+    [
+      Block(:note, "Repairs"),
+      Block(:offer, "Flat tire", body: "Fixed while you wait, with a new tube.", detail: "$12"),
+      Block(:offer, "Brakes and gears", body: "No more squeaks or slips.", detail: "$35"),
+      Block(:offer, "Wheel truing", body: "We take the wobble out.", detail: "$20"),
+      Block(:offer, "Full service", body: "Stripped, cleaned and rebuilt.", detail: "$90"),
+    ],
+    [
+      picture(:wrench),
+      Block(:note, "Learn to do it yourself", body: "Our free class meets on Thursdays at six."),
+      Block(:coupon, "Free safety check", body: "for any bike, of any age"),
+    ],
+    [
+      Block(:hours, "Workshop hours", body: "Mon–Fri: 8am–6pm\nSaturday: 9am–4pm"),
+      Block(:contact, "Roll in", body: "88 Canal Street\n555-0119"),
+    ],
+  ])
+}

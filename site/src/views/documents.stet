@@ -1,0 +1,61 @@
+// Starting another flyer, and keeping one in a file.
+import browser
+import icons { Icon }
+import json
+import uploads
+import widgets/menus
+import widgets/toasts
+import ../rules/flyer { Flyer }
+import ../rules/samples
+import ../studio
+
+const way_back = "Undo brings back the one that you had."
+
+fn start(template: Flyer) {
+  studio.start_from(template)
+  toasts.show("This is a new flyer. {way_back}")
+}
+
+fn download() {
+  Files.download(File([json.encode(studio.draft)], "flyer.json"))
+}
+
+action open_file(file: File) {
+  queue if running
+
+  text = (await Files.read_text(file)) else ""
+  if json.try_decode<Flyer>(text) is some(saved) {
+    studio.open(saved)
+    toasts.show("The flyer is open. {way_back}")
+  } else {
+    toasts.show("That file isn't a flyer from this page.", kind: :error)
+  }
+}
+
+pub view DocumentButtons() {
+  <menus.Menu class="ghost">
+    view label() { <Icon name={icons.file_plus}/>"New" }
+    <menus.MenuItem on.click={start(Flyer(studio.sheet.fold))}>"Blank flyer"</menus.MenuItem>
+    <menus.MenuItem on.click={start(samples.bakery())}>"Bakery sample"</menus.MenuItem>
+    <menus.MenuItem on.click={start(samples.florist())}>"Florist sample"</menus.MenuItem>
+    <menus.MenuItem on.click={start(samples.bike_shop())}>"Bike shop sample"</menus.MenuItem>
+  </menus.Menu>
+  <uploads.FileButton
+    class="ghost icon"
+    aria-label="Open a file"
+    data-tip="Open a file"
+    accept=".json"
+    multiple={false}
+    on.files={for file in value { open_file(file) }}
+  >
+    <Icon name={icons.folder_open}/>
+  </uploads.FileButton>
+  <button
+    class="ghost icon"
+    aria-label="Save to a file"
+    data-tip="Save to a file"
+    on.click={download()}
+  >
+    <Icon name={icons.download}/>
+  </button>
+}

@@ -34,6 +34,11 @@ label.inline > * { grid-area: 1 / 2; margin: 0 }
   line-height: 1;
 }
 
+/* Paper is white, even on a device that's in dark mode. */
+@media print {
+  :root, body { background: #fff; color-scheme: light }
+}
+
 @page a4 { size: 297mm 210mm; margin: 0 }
 @page letter { size: 279.4mm 215.9mm; margin: 0 }
 @page legal { size: 355.6mm 215.9mm; margin: 0 }

@@ -15,6 +15,7 @@ header {
 
 h1 { display: flex; align-items: center; gap: 0.5rem; margin: 0 auto 0 0; font-size: 1.35rem }
 h1 :global(svg) { color: var(--primary-text) }
+.tools { display: flex; justify-content: space-between; gap: 0.4rem }
 
 main { grid-column: 1; display: grid; align-content: start; gap: 0.75rem; padding: 0 1rem 1rem }
 
@@ -35,6 +36,14 @@ aside {
 @media (max-width: 62rem) {
   .maker { display: block }
   aside { position: static; height: auto; border-left: 0; border-top: 1px solid var(--border) }
+
+  /* This leaves room to scroll everything clear of a block's form. */
+  aside:has(:global(#editor)) { padding-bottom: 50dvh }
+}
+
+@media (max-width: 44rem) {
+  h1 { min-height: 2rem; font-size: 1.2rem }
+  .tools { flex-basis: 100% }
 }
 
 @media print {

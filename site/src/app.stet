@@ -16,18 +16,25 @@ import ./views/warnings { WarningCount, Warnings }
 view Page() {
   var listener = shortcuts.Listener()
 
-  <div on.keydown={if @listener.press(event, commands.keys) is some(command) { commands.run(command) }}>
+  <div
+    on.keydown={if @listener.press(event, commands.keys) is some(command) { commands.run(command) }}
+  >
     <div class="maker">
       <header>
         <h1><Icon name={icons.map}/>"Folded Flyer Maker"</h1>
         <WarningCount/>
-        <DocumentButtons/>
-        <UndoButtons/>
-        <PrintButton/>
+        <div class="tools"><DocumentButtons/><UndoButtons/><PrintButton/></div>
       </header>
       <main><Stage/><Tray/><Storyboard/></main>
       <aside>
-        if studio.selected is some(item) { <Editor key={item.id} item={item}/> } else { <Settings/> }
+        if studio.selected is some(item) {
+          <Editor key={item.id} item={item}/>
+        } else {
+          <p class="muted">
+            "Click a block to change its words, or drag it to another panel. Then try another fold."
+          </p>
+          <Settings/>
+        }
         <Warnings/>
       </aside>
       <toasts.ToastList/>

@@ -1,4 +1,4 @@
-import test_tabs { css, open_tab }
+import test_tabs { css, open_tab, wait }
 
 with test_tabs
 
@@ -35,4 +35,20 @@ test "thicker paper narrows the flap further" {
   tab.type("Thickness", "Thin card")
   expect tab.texts(css(".side-inside figcaption")) == ["Inside 94.5 + 94.5 + 90.4 = 279.4 mm"]
   expect tab.is_visible("The flap is 4.1 mm narrower than the cover, so that it tucks in flat.")
+}
+
+test "every fold fits a phone, and a block's form doesn't hide the block" {
+  set_time_limit(120s)
+  tab = open_tab("/")
+  tab.set_frame_rate(4)
+  tab.resize(360, 740)
+  for fold in ["Half", "Roll", "Zigzag", "Gate"] {
+    tab.click("{fold} fold")
+    expect not tab.overflows_horizontally(css("html"))
+  }
+
+  tab.tap("Edit Find us")
+  wait(1s)
+  block = tab.bounding_box("Edit Find us")
+  expect 0.0 <= block.y and block.y + block.height <= tab.bounding_box(css("#editor")).y
 }

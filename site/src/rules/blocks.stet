@@ -4,7 +4,7 @@ import json { Json }
 // `is_essential` is how a new block of this kind starts out, and the owner can change it.
 pub table Kind | label: Str | is_essential: Bool {
   headline     | "Headline" | true
-  offer        | "Offer"    | false
+  offer        | "Offer"    | true
   hours        | "Hours"    | true
   coupon       | "Coupon"   | true
   contact      | "Contact"  | true

@@ -41,6 +41,11 @@ test "text that isn't essential may be cut" {
   expect lost(with_two(:half, (coupon, 2), (Block { ..hours, is_essential: false }, 3))) == []
 }
 
+test "an offer is essential unless the owner says otherwise" {
+  expect lost(with_two(:half, (coupon, 2), (Block(:offer, "Rye", detail: "$6"), 3)))
+    == ["Rye", "$6"]
+}
+
 test "coupons that are back to back harm each other" {
   other = Block(:coupon, "Free cake")
   expect lost(with_two(:half, (coupon, 2), (other, 3))) == ["Free cake", "Free tea"]

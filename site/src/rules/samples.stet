@@ -61,7 +61,7 @@ pub fn florist() -> Flyer {
   assemble(:gate, :fern, [
     [picture(:flower), Block(:headline, "Petal & Stem", body: "Spring is just inside")],
     [
-      Block(:note, "Grown close by", body: "Every stem comes from a farm in the valley."),
+      Block(:note, "Grown here", body: "Every stem comes from a farm in the valley."),
       picture(:sprout),
     ],
     [

@@ -10,6 +10,8 @@ text { font-family: Helvetica, Arial, "Liberation Sans", sans-serif; font-weight
 .tone-reversed { fill: var(--ground) }
 
 .drawing { color: var(--accent-ink) }
+.drawing :global(svg) { width: 44px; height: 44px }
+.motif :global(svg) { width: 48px; height: 48px; stroke-width: 1.25 }
 .rays { fill: none; stroke: var(--accent-ink); stroke-width: 6; stroke-dasharray: 0.3 1.7 }
 
 .cut-line {

@@ -67,8 +67,8 @@ view Picture(motif: Motif, bounds: Area) {
   <g transform="translate({bounds.width / 2} {bounds.height / 2}) scale({scale})">
     <circle class="rays" r="46" pathLength="120"/>
     <circle class="tone-faint" r="39"/>
-    <g class="drawing" transform="translate(-24 -24)">
-      <Icon name={drawing_of(motif)} width="48" height="48" stroke-width="1"/>
+    <g class="drawing motif" transform="translate(-24 -24)">
+      <Icon name={drawing_of(motif)} width="48" height="48"/>
     </g>
   </g>
 }

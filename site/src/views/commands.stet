@@ -20,10 +20,22 @@ pub fn run(command: Command) {
 }
 
 pub view UndoButtons() {
-  <button class="ghost icon" aria-label="Undo" data-tip="Undo" disabled={not studio.can_undo} on.click={run(:undo)}>
+  <button
+    class="ghost icon"
+    aria-label="Undo"
+    data-tip="Undo"
+    disabled={not studio.can_undo}
+    on.click={run(:undo)}
+  >
     <Icon name={icons.undo_2}/>
   </button>
-  <button class="ghost icon" aria-label="Redo" data-tip="Redo" disabled={not studio.can_redo} on.click={run(:redo)}>
+  <button
+    class="ghost icon"
+    aria-label="Redo"
+    data-tip="Redo"
+    disabled={not studio.can_redo}
+    on.click={run(:redo)}
+  >
     <Icon name={icons.redo_2}/>
   </button>
 }

@@ -18,7 +18,17 @@ fn close(id: Int) {
 }
 
 pub view Editor(item: Item) {
-  task turn_the_preview_to_it { opening.go_to(studio.sheet.fold.panels()[item.panel].step) }
+  task show_when_selected { show_on(item.panel) }
+
+  fn show_on(panel: Int) {
+    opening.go_to(studio.sheet.fold.panels()[panel].step)
+    Window.scroll_into_view("block-{item.id}")
+  }
+
+  fn send_to(panel: Int) {
+    studio.move(item.id, panel, studio.draft.items.size)
+    show_on(panel)
+  }
 
   <section
     id="editor"
@@ -37,7 +47,7 @@ pub view Editor(item: Item) {
     if item.block.kind == :picture { <Motifs item={item}/> } else { <Words item={item}/> }
     <label class="inline">
       "Panel"
-      <select value={item.panel} on.change={studio.move(item.id, value, studio.draft.items.size)}>
+      <select value={item.panel} on.change={send_to(value)}>
         for number, panel in studio.sheet.fold.panels() key number {
           <option value={number}>"{number + 1}. {panel.name}"</option>
         }

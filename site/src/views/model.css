@@ -37,13 +37,13 @@
 .face { position: absolute; inset: 0; backface-visibility: hidden }
 .face.outside { transform: rotateY(180deg) }
 .face svg { display: block; width: 100%; height: 100% }
-.panel-number { position: absolute; top: 0.3rem; left: 0.3rem }
+.panel-number { position: absolute; right: 0.1rem; bottom: 0.1rem; scale: 0.85 }
 
 .face::after {
   content: "";
   position: absolute;
   inset: 0;
-  background: linear-gradient(90deg, #2a1c0018, transparent 22%) rgb(42 28 0 / calc(var(--slant) * 0.2));
+  background: linear-gradient(90deg, #2a1c0018, transparent 22%) rgb(42 28 0 / calc(var(--slant) * 0.15));
   pointer-events: none;
 }
 
@@ -58,7 +58,7 @@ button:hover { background: #ffffff1a }
 small { margin-top: 0.3rem; color: inherit; font-size: 0.75rem; text-align: center; opacity: 0.85 }
 
 @media (max-width: 44rem) {
-  .model { grid-template: minmax(0, 1fr) auto / minmax(0, 1fr) }
+  .model { grid-template: minmax(0, 1fr) auto / minmax(0, 1fr); padding-top: 2.5rem }
   .steps { display: flex; justify-content: space-evenly; padding: 0.25rem }
   .step { flex-direction: column; gap: 0.2rem; padding: 0.4rem 0.2rem; font-size: 0.75rem }
   .play, small { display: none }

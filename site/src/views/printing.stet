@@ -70,7 +70,7 @@ view Advice() {
     </div>
     <div class="stack">
       <h3>"Fold"</h3>
-      <p>"Lay the sheet down with the cover against the table."</p>
+      <p>"Lay the sheet the right way up, with the cover against the table."</p>
       <ol>
         for sentence in instructions.in_words(studio.sheet) { <li>{sentence}</li> }
       </ol>

@@ -33,7 +33,8 @@ fn describe_tuck() -> Text {
   widths = studio.sheet.widths().sorted()
   narrower = "{millimeters(widths[widths.size - 1] - widths[0])} mm narrower than the cover"
   match studio.sheet.fold {
-    :half | :zigzag => "Nothing tucks inside this fold, so no panel is narrowed."
+    :half => "Nothing tucks inside this fold, so no panel is narrowed."
+    :zigzag => "Nothing tucks inside a zigzag. When it's closed, panel 4 is on the back."
     :roll => "The flap is {narrower}, so that it tucks in flat."
     :gate => "Each door is {narrower}, so that it tucks in flat."
   }

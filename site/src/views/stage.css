@@ -3,7 +3,7 @@
   position: relative;
   display: grid;
   grid-template-columns: auto minmax(0, 1fr);
-  min-height: clamp(20rem, 41vh, 32rem);
+  min-height: clamp(19rem, 38vh, 32rem);
   overflow: hidden;
   border-radius: 0.9rem;
   color: var(--cream);
@@ -12,6 +12,9 @@
     linear-gradient(90deg, #ffffff0d 1px, transparent 1px) center / 1.5rem 1.5rem,
     radial-gradient(at 60% 40%, #35746a, var(--mat) 75%);
 }
+
+/* Two sides need more room than one folded flyer does. */
+.stage:has(.flat) { min-height: clamp(23rem, 44vh, 36rem) }
 
 .preview { container-type: size; margin: 0; padding: 0 }
 
@@ -44,5 +47,5 @@
 .flat :global(div:has(> button)) { inset: 0.65rem auto auto 0.75rem }
 
 @media (max-width: 44rem) {
-  .stage { grid-template: auto 21rem / minmax(0, 1fr) }
+  .stage { grid-template: auto 22rem / minmax(0, 1fr) }
 }

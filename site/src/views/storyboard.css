@@ -83,8 +83,9 @@ h3 {
   min-width: 0;
   min-height: 0;
   border-radius: 0.35rem;
-  background-color: var(--mat);
-  color: #fff;
+  padding: 4.5px 7px;
+  border: 0;
+  background: radial-gradient(#fff 1.2px, transparent 1.6px) 0 0 / 5px 5px content-box, var(--mat);
   opacity: 0;
 }
 
@@ -94,6 +95,11 @@ h3 {
 .block:hover { outline: 1px dashed var(--selection) }
 .block[aria-current="true"], .block:focus-visible { outline: 2px solid var(--selection) }
 .block > svg { display: block; width: 100%; max-height: 100%; overflow: visible }
+
+/* Here a block's form covers the lower half of the window. */
+@media (max-width: 62rem) {
+  .block { scroll-margin-block: 1rem 52dvh }
+}
 
 @media (max-width: 44rem) {
   section { --unit: calc((100cqw - 1.1rem) / var(--sheet-width)) }

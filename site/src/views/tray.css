@@ -1,6 +1,7 @@
 .tray { display: flex; flex-wrap: wrap; align-items: center; gap: 0.35rem }
 h2 { flex: 1 1 12rem; font-size: 0.9rem; line-height: 1.15 }
-button { cursor: grab; touch-action: none; user-select: none }
+button { border: 1px solid var(--border); background: var(--card); cursor: grab; touch-action: none; user-select: none }
+button:hover { border-color: var(--selection) }
 
 .carried {
   position: fixed;

@@ -15,4 +15,5 @@ section { --gap: 0.6rem; outline: none }
 .clear { --mood: var(--selection) }
 
 p { margin: 0; font-size: 0.85rem; overflow-wrap: anywhere }
+.row button:not(.ghost) { border: 1px solid var(--border); background: var(--card) }
 .row { --gap: 0.25rem; grid-column: 1 / 3; justify-content: end }

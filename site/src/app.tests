@@ -52,3 +52,19 @@ test "every fold fits a phone, and a block's form doesn't hide the block" {
   block = tab.bounding_box("Edit Find us")
   expect 0.0 <= block.y and block.y + block.height <= tab.bounding_box(css("#editor")).y
 }
+
+test "a theme colors the printed cover, and Ink saver leaves it white" {
+  tab = open_tab("/")
+  ground = css(".printout [data-panel='1'] > rect")
+  tab.click("Harbor")
+  expect tab.attribute(ground, "fill") == "#13294b"
+  tab.click("Ink saver")
+  expect tab.attribute(ground, "fill") == "#ffffff"
+}
+
+test "clicking and typing at random never breaks the page" {
+  set_time_limit(120s)
+  tab = open_tab("/")
+  tab.set_frame_rate(4)
+  tab.run_random_steps(60)
+}

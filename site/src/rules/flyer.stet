@@ -24,6 +24,7 @@ pub type Flyer {
   // Every block is on a panel that this fold has.
   claim every item in @items { 0 <= item.panel < @fold.panel_count() and item.id < @next_id }
   // Each block is listed once, and the list follows the panels.
+  // allow(slow-guard): One sheet of paper holds a few dozen blocks.
   claim every later in 0..@items.size {
     every earlier in 0..later {
       @items[earlier].id != @items[later].id and @items[earlier].panel <= @items[later].panel

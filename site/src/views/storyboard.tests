@@ -53,3 +53,13 @@ test "a block is moved by the keys" {
   tab.press("space")
   expect blocks_on(tab, 5) == ["Picture: cake", "Find us", "Cakes to order"]
 }
+
+test "a block is shown at the height where it's printed" {
+  tab = open_tab("/")
+  (panel, shown) = (tab.bounding_box(paper(3)), tab.bounding_box(block("Free coffee")))
+  tab.set_printing(true)
+  page = tab.bounding_box(css(".printout .outside"))
+  printed = tab.bounding_boxes(css(".printout .cut-line"))[0]
+  expect ((shown.y - panel.y) / panel.height - (printed.y - page.y) / page.height).abs() < 0.005
+  expect (shown.height / panel.height - printed.height / page.height).abs() < 0.005
+}

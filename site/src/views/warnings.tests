@@ -1,5 +1,8 @@
+import json
 import test_tabs { css, open_tab }
 import ../helpers { blocks_on, send }
+import ../rules/blocks { Block }
+import ../rules/flyer { Flyer }
 
 with test_tabs
 
@@ -66,4 +69,18 @@ test "a panel that's too full is reported, and still shows its last line" {
     == ["Panel 6 is so full that its type is hard to read. Move a block off it."]
   expect tab.texts(css(".face [data-panel='6'] text")).last() == "last"
   expect tab.is_visible("1 warning")
+}
+
+test "a coupon with no safe place stays put, and the page says so" {
+  var card = Flyer(:half)
+  for panel in [0, 2, 3] {
+    card.append(Block(:contact, body: "line\n".repeat(32)), panel)
+  }
+
+  card.append(Block(:coupon, "Free tea"), 1)
+  tab = open_tab("/")
+  tab.store(:local, "flyer", json.encode(card))
+  tab.click("Move the coupon")
+  expect tab.has_text(css(".toast"), "There's no safe place for this coupon.")
+  expect blocks_on(tab, 2) == ["Free tea"] and tab.is_visible("1 warning")
 }

@@ -17,6 +17,5 @@ small { display: block; color: var(--highlight); font-size: inherit }
 .crease { stroke: #999; stroke-width: 6; stroke-dasharray: 30 24 }
 
 @media (max-width: 44rem) {
-  figcaption, li { font-size: 0.65rem }
-  b { display: block }
+  .sides { grid-template-columns: 1fr; width: min(90cqw, 20rem) }
 }

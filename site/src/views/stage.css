@@ -48,4 +48,5 @@
 
 @media (max-width: 44rem) {
   .stage { grid-template: auto 22rem / minmax(0, 1fr) }
+  .stage:has(.flat) { grid-template-rows: auto 41rem }
 }

@@ -36,7 +36,7 @@ h3 {
   padding: 0.5rem;
   border: 1px dashed;
   border-radius: 0.4rem;
-  color: #8d8880;
+  color: color-mix(in srgb, var(--ink) 65%, var(--ground));
   text-align: center;
   pointer-events: none;
 }

@@ -84,3 +84,23 @@ test "a coupon with no safe place stays put, and the page says so" {
   expect tab.has_text(css(".toast"), "There's no safe place for this coupon.")
   expect blocks_on(tab, 2) == ["Free tea"] and tab.is_visible("1 warning")
 }
+
+test "the browser draws a line just where the coupon check takes it to be" {
+  tab = open_tab("/")
+  tab.press_in("Edit Cakes to order", "enter")
+  tab.click("Essential: warn if a coupon cuts it")
+  marked = tab.bounding_boxes(css("[data-paper='5'] .lost"))
+  drawn = tab.bounding_boxes(css("[data-block='Cakes to order'] text"))
+  expect drawn.size == 3
+  for line in drawn {
+    expect marked.any(mark => {
+      errors = [
+        mark.x - line.x,
+        mark.y - line.y,
+        mark.width - line.width,
+        mark.height - line.height,
+      ]
+      errors.all(pixels => pixels.abs() < 1.5)
+    })
+  }
+}

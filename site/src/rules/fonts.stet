@@ -49,6 +49,11 @@ table lookalike(character: Char) -> Char {
 }
 
 fn Font.advance(self, character: Char) -> Int {
+  // Accents that combine with a letter take no room, and nor do the invisible marks in pasted text.
+  if character is '\u{300}'..='\u{36f}' | '\u{200b}'..='\u{200f}' | '\u{fe0f}' | '\u{feff}' {
+    return 0
+  }
+
   index = Int(lookalike(character)) - 32
   match self {
     :sans => sans_widths[index]
@@ -66,8 +71,10 @@ pub fn Font.width(self, text: Str, size: Int) -> Int {
 
 // Breaks text into lines that fit in `room`. It keeps the writer's own line breaks.
 pub fn Font.wrap(self, text: Str, size: Int, room: Int) -> List<Text> {
+  if text.trim().is_empty() { return [] }
+
   var lines = List<Text>()
-  for paragraph in text.trim().lines() {
+  for paragraph in text.trim().split('\n') {
     var line = ""
     for word in paragraph.words() {
       longer = if line.is_empty() { Text(word) } else { "{line} {word}" }

@@ -22,3 +22,9 @@ test "wrapping loses no letters, and every line fits" (font: Font, text: Text, e
   expect lines.all(line => font.width(line, 40) <= room)
   expect lines.join(" ").words().list().join("") == text.words().list().join("")
 }
+
+test "invisible marks in pasted text are kept, and take no room" {
+  expect Font.sans.wrap("\u{feff}", 40, 50) == ["\u{feff}"]
+  expect Font.sans.width("\u{feff}cafe\u{301}", 1000) == Font.sans.width("cafe", 1000)
+  expect Font.sans.wrap("a\r\nb", 40, 50) == ["a", "b"]
+}

@@ -1,4 +1,7 @@
+import json
 import test_tabs { BrowserTab, css }
+import ./rules/blocks { Block }
+import ./rules/flyer { Flyer }
 
 pub fn paper(number: Int) -> Text { css("[data-paper='{number}']") }
 pub fn block(name: Str) -> Text { css(".paper [data-block='{name}']") }
@@ -15,4 +18,14 @@ pub fn send(tab: BrowserTab, name: Str, panel: Str) {
   tab.press_in("Edit {name}", "enter")
   tab.type("Panel", panel)
   tab.click("Done")
+}
+
+// Opens a gate fold whose hours are a tight fit on panel 8, with a new coupon behind them.
+pub fn load_deli(tab: BrowserTab) {
+  week = "Monday–Friday: 9:00–17:30\nWednesday: 10:00am–5:30pm"
+  var deli = Flyer(:gate)
+  deli.paper = :letter
+  deli.append(blocks.Kind.coupon.example(), 5)
+  deli.append(Block(:hours, "Opening hours", body: week), 7)
+  tab.store(:local, "flyer", json.encode(deli))
 }

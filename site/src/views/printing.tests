@@ -1,4 +1,5 @@
 import test_tabs { BrowserTab, css, open_tab }
+import ../helpers { load_deli }
 
 with test_tabs
 
@@ -40,6 +41,20 @@ test "every word is printed, whatever the fold" {
   }
 
   expect printouts[0].has("555-0142") and printouts.all(words => words == printouts[0])
+}
+
+test "the panels, the preview, the flat sheet and the printout show the same whole words" {
+  lines: List<Text> = [
+    "Opening", "hours", "Monday–Friday", "9:00–17:30", "Wednesday", "10:00am–5:30pm",
+  ]
+  tab = open_tab("/")
+  load_deli(tab)
+  expect tab.texts(css("[data-paper='8'] .block text")) == lines
+  expect tab.texts(css(".face [data-panel='8'] text")) == lines
+  tab.click("Flat sheet")
+  expect tab.texts(css(".side-outside [data-panel='8'] text")) == lines
+  tab.set_printing(true)
+  expect tab.texts(css(".printout [data-panel='8'] text")) == lines
 }
 
 test "the inside is turned round for a printer that flips on the long edge" {

@@ -1,6 +1,6 @@
 import json
 import test_tabs { css, open_tab }
-import ../helpers { blocks_on, send }
+import ../helpers { blocks_on, load_deli, send }
 import ../rules/blocks { Block }
 import ../rules/flyer { Flyer }
 
@@ -20,6 +20,19 @@ test "hours behind the coupons bring warnings, which go when the hours do" {
   expect tab.is_visible("2 warnings") and not tab.is_visible(all_clear)
   send(tab, "Opening hours", "6. Back")
   expect tab.is_visible(all_clear) and tab.count(css(".cut")) == 0
+}
+
+test "a warning quotes whole words, and marks the lines where they're printed" {
+  tab = open_tab("/")
+  load_deli(tab)
+  expect tab.texts(css(".cut p")) == [
+    "Cutting out “10% off” cuts into “Opening hours” on panel 8, where it says "
+      + "“Opening / hours / Monday–Friday…”",
+  ]
+
+  // The cut runs from 848 to 1311 with its slack, so it just reaches the time below Wednesday.
+  expect tab.count(css("[data-paper='8'] .lost")) == 6
+  expect tab.count(css("[data-paper='8'] .lost[y='1301'][width='406']")) == 1
 }
 
 test "a new fold can bring a warning" {

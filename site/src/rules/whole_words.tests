@@ -1,0 +1,98 @@
+// A word is printed whole, on one line, if it could fit across its block at about 7 points.
+import ./blocks { Block }
+import ./cutting
+import ./flyer { Flyer }
+import ./layout { Placed }
+import ./sheet { Sheet }
+
+const a4_gate = Sheet { fold: :gate }
+const letter_gate = Sheet { fold: :gate, paper: :letter }
+const deli_hours = Block(:hours, body: "Monday–Friday: 9:00–17:30\nWednesday: 10:00am–5:30pm")
+
+// `number` is the panel's number on the page, where the cover is 1.
+fn flyer_with(contents: [Block], flat: Sheet, number: Int) -> Flyer {
+  var card = Flyer(flat.fold)
+  card.paper = flat.paper
+  card.weight = flat.weight
+  for block in contents { card.append(block, number - 1) }
+  card
+}
+
+fn alone(block: Block, flat: Sheet, number: Int) -> Placed {
+  layout.lay_out(flyer_with([block], flat, number))[0]
+}
+
+fn texts(placed: Placed) -> List<Text> { placed.art.lines.map(line => line.text) }
+fn sizes(placed: Placed) -> List<Int> { placed.art.lines.map(line => line.size) }
+
+test "a day is whole on a gate's narrow door" {
+  placed = alone(Block(:hours, body: "Wednesday: 9am–5pm"), letter_gate, 3)
+  expect texts(placed) == ["Wednesday", "9am–5pm"]
+  expect sizes(placed) == [50, 50]
+}
+
+test "a time that won't fit beside its day goes just below it, at full size" {
+  placed = alone(deli_hours, letter_gate, 8)
+  expect texts(placed) == ["Monday–Friday", "9:00–17:30", "Wednesday", "10:00am–5:30pm"]
+  expect sizes(placed) == [50, 50, 50, 50]
+
+  areas = placed.art.lines.map(line => line.area)
+  for day in [0, 2] { expect 0 <= areas[day + 1].y - areas[day].bottom() <= 10 }
+
+  // A rule still parts each time from the next day.
+  expect areas[1].bottom() < placed.art.bars[1].area.y < areas[2].y
+}
+
+test "a long price is on one line, inside its tag" {
+  (name, price, flat) =
+    each(("Cargo bike", "£1,299.99", a4_gate), ("Smoked ham", "$12.99/lb", letter_gate))
+  placed = alone(Block(:offer, name, detail: price), flat, 2)
+  on_tag = placed.art.lines.filter(line => line.tone == :reversed)
+  expect on_tag.map(line => line.text) == [price]
+  expect placed.art.bars[1].area.contains(on_tag[0].area)
+  expect placed.art.lines.all(line => line.size == if line.text == price { 48 } else { 72 })
+}
+
+test "an email address is on one line, inside the margins" {
+  placed = alone(Block(:contact, body: "orders@cornerdeli.example"), a4_gate, 8)
+  expect texts(placed) == ["orders@cornerdeli.example"]
+  expect layout.room_on(a4_gate, 7).contains(placed.area_of(placed.art.lines[0]))
+}
+
+test "a coupon's code is on one line, inside the dashed border" {
+  placed = alone(Block(:coupon, detail: "WELCOMEBACKSUMMER2027"), a4_gate, 4)
+  expect texts(placed) == ["WELCOMEBACKSUMMER2027"]
+  expect placed.frame.grown(-45).contains(placed.area_of(placed.art.lines[0]))
+}
+
+test "a word that's too long even at 7 points is broken at full size, and loses no letter" {
+  placed = alone(Block(:note, body: "W".repeat(80)), a4_gate, 2)
+  expect texts(placed) == List.filled(7, "W".repeat(11)) + ["WWW"]
+  expect placed.art.lines.all(line => layout.room_on(a4_gate, 1).contains(placed.area_of(line)))
+}
+
+test "hours that have room keep each day at the left and its time at the right" {
+  placed = alone(deli_hours, Sheet { fold: :roll }, 6)
+  expect placed.art.lines.map(line => (line.area.x, line.area.y))
+    == [(0, 47), (568, 47), (0, 154), (421, 154)]
+  expect sizes(placed) == [50, 50, 50, 50]
+}
+
+test "Japanese wraps at any letter, and neither shrinks nor moves" {
+  note = alone(Block(:note, body: "毎朝焼きたてのパンをご用意しております"), a4_gate, 2)
+  expect texts(note) == ["毎朝焼きたてのパンをご", "用意しております"]
+  hours = alone(Block(:hours, body: "月曜日から金曜日: 午前九時から午後五時"), a4_gate, 2)
+  expect texts(hours) == ["月曜日か", "ら金曜日", "午前九時から午", "後五時"]
+}
+
+test "a coupon takes just the days and times that are behind it, or within 2 mm" {
+  week = "Monday–Tuesday: 9:00–17:30\nWednesday: 10:00am–5:30pm\nThursday: 10:00am–8:30pm\nFriday–Saturday: 9:00–19:30"
+  var card = flyer_with([Block(:hours, body: week)], letter_gate, 8)
+  card.append(blocks.Kind.coupon.example(), 5)
+
+  // The cut runs from 848 to 1311. The first day ends at 832, and the last begins at 1303.
+  lost = cutting.clashes(letter_gate, layout.lay_out(card))[0].lines.map(line => line.text)
+  expect lost == [
+    "9:00–17:30", "Wednesday", "10:00am–5:30pm", "Thursday", "10:00am–8:30pm", "Friday–Saturday",
+  ]
+}

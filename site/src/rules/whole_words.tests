@@ -1,9 +1,12 @@
 // A word is printed whole, on one line, if it could fit across its block at about 7 points.
-import ./blocks { Block }
+import ./area { Area }
+import ./blocks { Block, Kind }
 import ./cutting
 import ./flyer { Flyer }
+import ./fonts { Font }
 import ./layout { Placed }
 import ./sheet { Sheet }
+import ./themes { Theme }
 
 const a4_gate = Sheet { fold: :gate }
 const letter_gate = Sheet { fold: :gate, paper: :letter }
@@ -88,11 +91,148 @@ test "Japanese wraps at any letter, and neither shrinks nor moves" {
 test "a coupon takes just the days and times that are behind it, or within 2 mm" {
   week = "Monday–Tuesday: 9:00–17:30\nWednesday: 10:00am–5:30pm\nThursday: 10:00am–8:30pm\nFriday–Saturday: 9:00–19:30"
   var card = flyer_with([Block(:hours, body: week)], letter_gate, 8)
-  card.append(blocks.Kind.coupon.example(), 5)
+  card.append(Kind.coupon.example(), 5)
 
   // The cut runs from 848 to 1311. The first day ends at 832, and the last begins at 1303.
   lost = cutting.clashes(letter_gate, layout.lay_out(card))[0].lines.map(line => line.text)
   expect lost == [
     "9:00–17:30", "Wednesday", "10:00am–5:30pm", "Thursday", "10:00am–8:30pm", "Friday–Saturday",
   ]
+}
+
+// 7 points is 24.7 tenths of a millimeter.
+const just_over_7_points = 25
+const just_under_7_points = 24
+
+// The fields that a block prints, each with its font.
+fn printed_fields(block: Block, headings: Font) -> List<(Text, Font)> {
+  title = (block.title, headings)
+  match block.kind {
+    :headline => [title, (block.body, :serif_italic), (block.detail, :sans_bold)]
+    :offer | :coupon => [title, (block.body, :sans), (block.detail, :sans_bold)]
+    :contact | :note => [title, (block.body, :sans)]
+    :picture => []
+    :hours => {
+      var fields: List<(Text, Font)> = [title]
+      for line in block.body.lines() {
+        (days, times) = line.cut_text(": ")
+        fields.append([(days, :sans), (times else "", :sans_bold)])
+      }
+
+      fields
+    }
+  }
+}
+
+fn expect_whole_words(placed: Placed, headings: Font) {
+  printed = texts(placed).join(" ")
+  var letters = 0
+  for (field, font) in printed_fields(placed.block, headings) {
+    for word in field.words() {
+      letters += word.size
+      if font.width(word, just_over_7_points) <= placed.frame.width {
+        expect printed.words().list().has(word)
+      }
+    }
+  }
+
+  expect printed.replace(" ", "").size == letters
+}
+
+fn expect_tidy(placed: Placed) {
+  // A coupon's dashes reach 2 into its frame.
+  inside = placed.frame.grown(if placed.block.kind == :coupon { -3 } else { 0 })
+  bounds = Area { ..inside, x: inside.x - placed.frame.x, y: inside.y - placed.frame.y }
+  expect placed.art.bars.all(bar => bounds.contains(bar.area))
+  for at, line in placed.art.lines {
+    expect bounds.contains(line.area)
+    expect line.area.width == line.font.width(line.text, line.size)
+    expect placed.art.lines[..at].all(other => not other.area.overlaps(line.area))
+    if line.tone == :reversed {
+      expect placed.art.bars.any(bar => bar.area.contains(line.area))
+    } else {
+      expect placed.art.bars.all(bar => not bar.area.overlaps(line.area))
+    }
+  }
+}
+
+fn expect_well_set(card: Flyer) {
+  all = layout.lay_out(card)
+  for placed in all {
+    expect_whole_words(placed, card.theme.headings)
+    expect_tidy(placed)
+    is_readable = sizes(placed).all(size => size >= just_under_7_points)
+    expect is_readable or layout.crowded_panels(all).has(placed.panel)
+  }
+}
+
+table Spelling | letters: Str {
+  day          | "Wednesday"
+  time         | "10:00am-5:30pm"
+  price        | "$1,299.99"
+  address      | "orders@cornerdeli.example"
+  wide         | "W"
+  narrow       | "il"
+}
+
+type Length = Int where 0 <= it <= 70
+type Words = List<(Spelling, Length)> where it.size <= 4
+type Rows = List<(Words, Words)> where it.size <= 4
+data Draft { kind: Kind, title: Words, rows: Rows, detail: Words }
+type Drafts = List<Draft> where it.size <= 8
+
+// Each word begins with a mark of its own, so that a whole one can't stand in for a chopped one.
+fn spell(words: Words, mark: Str) -> Text {
+  List
+    .filled_by(words.size, at => {
+      (spelling, length) = words[at]
+      "{mark}{at}{spelling.letters.repeat(length).first_bytes(length)}"
+    })
+    .join(" ")
+}
+
+fn Draft.block(self) -> Block {
+  var body = ""
+  for at, (left, right) in @rows {
+    (days, times) = (spell(left, "l{at}"), spell(right, "r{at}"))
+    body.add(if right.is_empty() { "{days}\n" } else { "{days}: {times}\n" })
+  }
+
+  Block(@kind, spell(@title, "t"), body: body, detail: spell(@detail, "d"))
+}
+
+test "any words on any panel are whole if they could be" (
+  flat: Sheet,
+  theme: Theme,
+  panel: u8,
+  drafts: Drafts,
+) {
+  var card =
+    flyer_with(drafts.map(draft => draft.block()), flat, 1 + Int(panel) % flat.fold.panel_count())
+  card.theme = theme
+  expect_well_set(card)
+}
+
+test "so is the longest word that fits at 7 points, in every field and on every sheet" {
+  for flat in sheet.all {
+    for number in 1..=3 {
+      for font in Font.all {
+        var word = ""
+        room = layout.room_on(flat, number - 1).width
+        for letter in ["W", "i"] {
+          while font.width(word + letter, just_over_7_points) <= room { word.add(letter) }
+        }
+
+        for kind in Kind.all {
+          contents = [
+            Block(kind, word, body: "b", detail: "c"),
+            Block(kind, "a", body: "{word} : b", detail: "c"),
+            Block(kind, "a", body: "b: {word}", detail: "c"),
+            Block(kind, "a", body: "b", detail: word),
+          ]
+          expect_well_set(flyer_with(contents, flat, number))
+        }
+      }
+    }
+  }
 }

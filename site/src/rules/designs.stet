@@ -7,8 +7,8 @@ const body = Style { font: :sans, size: 50 }
 const smallest_picture = 380
 
 // A coupon's dashed border and a picture's drawing aren't in the art, since they follow its frame.
-pub fn draw(block: Block, width: Int, zoom: Int, headings: Font) -> Art {
-  var nib = Pen { right: width, zoom }
+pub fn draw(block: Block, width: Int, zoom: Int, headings: Font, makes_room: Bool = true) -> Art {
+  var nib = Pen { right: width, block_width: width, zoom, makes_room }
   match block.kind {
     :headline => headline(edit nib, block, headings)
     :offer => offer(edit nib, block, headings)

@@ -2,6 +2,7 @@
 //
 // The widths are those of Helvetica and Times, which Arial and Liberation share. Each line is drawn
 // at the width that's worked out here, so it stays in its place even if a device has other fonts.
+import unicode
 
 pub type Font = sans | sans_bold | serif_bold | serif_italic
 
@@ -69,8 +70,22 @@ pub fn Font.width(self, text: Str, size: Int) -> Int {
   (thousandths * size).ceil_div(1000)
 }
 
-// Breaks text into lines that fit in `room`. It keeps the writer's own line breaks.
-pub fn Font.wrap(self, text: Str, size: Int, room: Int) -> List<Text> {
+const unspaced_scripts: List<unicode.Script> = [:han, :hiragana, :katakana, :thai, :lao, :khmer, :myanmar, :tibetan]
+
+// Whether this is writing that has no spaces between its words, and so may wrap at any letter. One
+// such letter alone is taken for a unit, as in "1,299円".
+pub fn is_unspaced(text: Str) -> Bool {
+  var letters = 0
+  for character in text.chars {
+    if unspaced_scripts.has(unicode.script(character)) { letters += 1 }
+  }
+
+  letters > 1
+}
+
+// Breaks text into lines that fit in `room`. It keeps the writer's own line breaks. A word that's
+// too wide is broken, unless it's listed in `whole`, and then it gets a line to itself.
+pub fn Font.wrap(self, text: Str, size: Int, room: Int, whole: [Str] = []) -> List<Text> {
   if text.trim().is_empty() { return [] }
 
   var lines = List<Text>()
@@ -84,7 +99,7 @@ pub fn Font.wrap(self, text: Str, size: Int, room: Int) -> List<Text> {
       }
 
       if not line.is_empty() { lines.push(line) }
-      line = @break_word(word, size, room, edit lines)
+      line = if whole.has(word) { word } else { @break_word(word, size, room, edit lines) }
     }
 
     lines.push(line)

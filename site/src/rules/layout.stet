@@ -88,8 +88,11 @@ data Column { zoom: Int, frames: List<Area> }
 fn fit(contents: [Block], room: Area, headings: Font) -> Column {
   claim every frame in result.frames { room.contains(frame) }
 
-  zoom = largest_zoom(contents, room, headings)
-  var heights = heights_at(zoom, contents, room, headings)
+  // A full panel's smaller type may leave every word whole, and then nothing has to make room.
+  var setting = largest_setting(contents, room, headings, makes_room: false)
+  if setting.arts.any(art => art.is_chopped) { setting = largest_setting(contents, room, headings) }
+
+  var heights = setting.arts.map(art => art.height)
   spare = max(0, room.height - heights.sum() - 2 * gap * contents.size)
   pictures = contents.count(block => block.kind == :picture)
   for at, block in contents {
@@ -98,28 +101,33 @@ fn fit(contents: [Block], room: Area, headings: Font) -> Column {
     }
   }
 
-  Column { zoom, frames: stack(heights, room) }
+  Column { zoom: setting.zoom, frames: stack(heights, room) }
 }
 
-fn heights_at(zoom: Int, contents: [Block], room: Area, headings: Font) -> List<Int> {
-  contents.map(block => designs.draw(block, room.width, zoom, headings).height)
+// A panel's blocks, drawn at one zoom.
+data Setting { zoom: Int, arts: List<Art> }
+
+fn Setting.height(self) -> Int {
+  @arts.sum(art => art.height) + (@arts.size - 1) * gap * @zoom / 100
 }
 
-fn fits_at(zoom: Int, contents: [Block], room: Area, headings: Font) -> Bool {
-  gaps = (contents.size - 1) * gap * zoom / 100
-  heights_at(zoom, contents, room, headings).sum() + gaps <= room.height
+fn setting_at(zoom: Int, contents: [Block], width: Int, headings: Font, makes_room: Bool) -> Setting {
+  arts = contents.map(block => designs.draw(block, width, zoom, headings, makes_room: makes_room))
+  Setting { zoom, arts }
 }
 
-fn largest_zoom(contents: [Block], room: Area, headings: Font) -> Int {
-  if fits_at(100, contents, room, headings) { return 100 }
+fn largest_setting(contents: [Block], room: Area, headings: Font, makes_room: Bool = true) -> Setting {
+  full_size = setting_at(100, contents, room.width, headings, makes_room)
+  if full_size.height() <= room.height { return full_size }
 
   var fitting = 0, too_large = 100
   while too_large - fitting > 1 {
     zoom = (fitting + too_large) / 2
-    if fits_at(zoom, contents, room, headings) { fitting = zoom } else { too_large = zoom }
+    height = setting_at(zoom, contents, room.width, headings, makes_room).height()
+    if height <= room.height { fitting = zoom } else { too_large = zoom }
   }
 
-  fitting
+  setting_at(fitting, contents, room.width, headings, makes_room)
 }
 
 // Stacks frames in the middle of `room`, with equal gaps between them.

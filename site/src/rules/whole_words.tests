@@ -46,6 +46,18 @@ test "a time that won't fit beside its day goes just below it, at full size" {
   expect areas[1].bottom() < placed.art.bars[1].area.y < areas[2].y
 }
 
+test "a long time stays beside a short day" {
+  placed = alone(Block(:hours, body: "Sat: 10:00am–5:30pm"), letter_gate, 8)
+  expect texts(placed) == ["Sat", "10:00am–5:30pm"] and sizes(placed) == [50, 50]
+  expect placed.art.lines[0].area.y == placed.art.lines[1].area.y
+}
+
+test "a price goes below a name that would have to shrink beside it" {
+  placed = alone(Block(:offer, "Prosciutto", body: "Sliced", detail: "$12.99/lb"), letter_gate, 2)
+  expect texts(placed) == ["Prosciutto", "$12.99/lb", "Sliced"] and sizes(placed) == [72, 48, 50]
+  expect placed.art.lines[0].area.bottom() < placed.art.bars[1].area.y
+}
+
 test "a long price is on one line, inside its tag" {
   (name, price, flat) =
     each(("Cargo bike", "£1,299.99", a4_gate), ("Smoked ham", "$12.99/lb", letter_gate))
@@ -60,6 +72,15 @@ test "an email address is on one line, inside the margins" {
   placed = alone(Block(:contact, body: "orders@cornerdeli.example"), a4_gate, 8)
   expect texts(placed) == ["orders@cornerdeli.example"]
   expect layout.room_on(a4_gate, 7).contains(placed.area_of(placed.art.lines[0]))
+}
+
+test "only the line that needs to shrinks, and no more than it must" {
+  body = "Write to orders@cornerdeli.example or {"W".repeat(30)}"
+  placed = alone(Block(:note, body: body), a4_gate, 8)
+  expect texts(placed)[..3] == ["Write to", "orders@cornerdeli.example", "or"]
+
+  // The panel has room for 583, and at size 48 the address is wider.
+  expect sizes(placed) == [50, 47, 50, 50, 50, 50]
 }
 
 test "a coupon's code is on one line, inside the dashed border" {
@@ -86,6 +107,24 @@ test "Japanese wraps at any letter, and neither shrinks nor moves" {
   expect texts(note) == ["毎朝焼きたてのパンをご", "用意しております"]
   hours = alone(Block(:hours, body: "月曜日から金曜日: 午前九時から午後五時"), a4_gate, 2)
   expect texts(hours) == ["月曜日か", "ら金曜日", "午前九時から午", "後五時"]
+}
+
+test "but a price in yen is a word, and so is one in Korean" {
+  price = each("1,299,999円", "백이십구만구천원")
+  expect texts(alone(Block(:offer, detail: price), a4_gate, 2)) == [price]
+}
+
+test "a full panel whose smaller type leaves every word whole is shrunk evenly" {
+  // 33 lines fit at size 49, but there the address would take two.
+  body = "x\n".repeat(32) + "orders@cornerdeli.example"
+  expect sizes(alone(Block(:contact, body: body), a4_gate, 8)) == List.filled(33, 47)
+}
+
+test "a panel that's too full of long words shrinks, warns, and keeps them whole" {
+  block = Block(:hours, body: "Monday–Wednesday: 10:00am–12:30pm/1:30pm–5:30pm")
+  card = flyer_with(List.filled(20, block), letter_gate, 8)
+  expect layout.crowded_panels(layout.lay_out(card)) == [7]
+  expect_well_set(card)
 }
 
 test "a coupon takes just the days and times that are behind it, or within 2 mm" {
@@ -156,13 +195,23 @@ fn expect_tidy(placed: Placed) {
   }
 }
 
+// An offer's name may be half of its usual 72, which is a little under 7 points on a panel that's
+// just short of a warning.
+fn expect_readable(placed: Placed, headings: Font) {
+  for line in placed.art.lines {
+    is_name = placed.block.kind == :offer and line.font == headings and line.tone == :ink
+    expect line.size >= just_under_7_points or (is_name and line.size >= 36 * placed.zoom / 100)
+  }
+}
+
 fn expect_well_set(card: Flyer) {
   all = layout.lay_out(card)
   for placed in all {
     expect_whole_words(placed, card.theme.headings)
     expect_tidy(placed)
-    is_readable = sizes(placed).all(size => size >= just_under_7_points)
-    expect is_readable or layout.crowded_panels(all).has(placed.panel)
+    if not layout.crowded_panels(all).has(placed.panel) {
+      expect_readable(placed, card.theme.headings)
+    }
   }
 }
 

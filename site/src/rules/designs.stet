@@ -7,6 +7,7 @@ const body = Style { font: :sans, size: 50 }
 const smallest_picture = 380
 
 // A coupon's dashed border and a picture's drawing aren't in the art, since they follow its frame.
+// Without `makes_room` it's only a trial, which may chop words, and says so in `is_chopped`.
 pub fn draw(block: Block, width: Int, zoom: Int, headings: Font, makes_room: Bool = true) -> Art {
   var nib = Pen { right: width, block_width: width, zoom, makes_room }
   match block.kind {

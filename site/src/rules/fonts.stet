@@ -70,7 +70,9 @@ pub fn Font.width(self, text: Str, size: Int) -> Int {
   (thousandths * size).ceil_div(1000)
 }
 
-const unspaced_scripts: List<unicode.Script> = [:han, :hiragana, :katakana, :thai, :lao, :khmer, :myanmar, :tibetan]
+const unspaced_scripts: List<unicode.Script> = [
+  :han, :hiragana, :katakana, :thai, :lao, :khmer, :myanmar, :tibetan,
+]
 
 // Whether this is writing that has no spaces between its words, and so may wrap at any letter. One
 // such letter alone is taken for a unit, as in "1,299円".

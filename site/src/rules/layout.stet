@@ -111,12 +111,23 @@ fn Setting.height(self) -> Int {
   @arts.sum(art => art.height) + (@arts.size - 1) * gap * @zoom / 100
 }
 
-fn setting_at(zoom: Int, contents: [Block], width: Int, headings: Font, makes_room: Bool) -> Setting {
+fn setting_at(
+  zoom: Int,
+  contents: [Block],
+  width: Int,
+  headings: Font,
+  makes_room: Bool,
+) -> Setting {
   arts = contents.map(block => designs.draw(block, width, zoom, headings, makes_room: makes_room))
   Setting { zoom, arts }
 }
 
-fn largest_setting(contents: [Block], room: Area, headings: Font, makes_room: Bool = true) -> Setting {
+fn largest_setting(
+  contents: [Block],
+  room: Area,
+  headings: Font,
+  makes_room: Bool = true,
+) -> Setting {
   full_size = setting_at(100, contents, room.width, headings, makes_room)
   if full_size.height() <= room.height { return full_size }
 

@@ -14,7 +14,12 @@ pub data Bar { area: Area, tone: Tone }
 
 // Its areas are measured from the block's own top left corner. `is_chopped` says that a word was
 // broken although there's room for it in the block.
-pub data Art { height: Int = 0, lines: List<Line> = [], bars: List<Bar> = [], is_chopped: Bool = false }
+pub data Art {
+  height: Int = 0,
+  lines: List<Line> = [],
+  bars: List<Bar> = [],
+  is_chopped: Bool = false,
+}
 
 // Sizes and spaces are given at full size, and drawn at `zoom` percent of that.
 pub data Pen {
@@ -22,7 +27,8 @@ pub data Pen {
   right: Int,
   block_width: Int,
   zoom: Int,
-  // Whether it moves and shrinks things to keep words whole. A trial doesn't, to see if they need it.
+  // Whether it moves and shrinks things to keep words whole. A trial doesn't, to see if they need
+  // it.
   makes_room: Bool,
   // Whether any word has been too wide for its place at the size that was asked for.
   is_cramped: Bool = false,
@@ -173,7 +179,12 @@ pub fn Pen.row(edit self, share: Int, draw_left: fn(edit Pen), draw_right: fn(ed
   if draw_right(edit below) > 0 { @keep(below) }
 }
 
-fn Pen.try_side_by_side(self, share: Int, draw_left: fn(edit Pen), draw_right: fn(edit Pen) -> Int) -> Pen {
+fn Pen.try_side_by_side(
+  self,
+  share: Int,
+  draw_left: fn(edit Pen),
+  draw_right: fn(edit Pen) -> Int,
+) -> Pen {
   var trial = Pen { ..@fresh(), makes_room: false }
   var aside = Pen { ..trial, left: @right - @width() * share / 100 }
   taken = draw_right(edit aside)

@@ -43,6 +43,10 @@ pub fn Flyer.item(self, id: Int) -> Item? { @items.first_where(item => item.id =
 
 pub fn Flyer.items_on(self, panel: Int) -> List<Item> { @items.filter(item => item.panel == panel) }
 
+pub spec fn Flyer.has_settings_of(self, other: Flyer) -> Bool {
+  @paper == other.paper and @weight == other.weight and @theme == other.theme
+}
+
 // Where an item goes in the list to have `index` of its panel's items above it, or all of them.
 fn position_for(items: [Item], panel: Int, index: Int) -> Size {
   proved require every later in 0..items.size {
@@ -66,6 +70,8 @@ fn position_for(items: [Item], panel: Int, index: Int) -> Size {
 pub fn Flyer.add(edit self, block: Block, panel: Int, index: Int) -> Int {
   require 0 <= panel < @fold.panel_count()
   claim is_permutation(@items, old @items + [Item { id: result, panel, block }])
+  claim @items.filter(item => item.id != result) == old @items
+  claim @fold == old @fold and @has_settings_of(old self)
 
   id = @next_id
   @next_id += 1
@@ -86,20 +92,30 @@ pub fn Flyer.move(edit self, id: Int, panel: Int, index: Int) {
     @items.has(if item.id == id { Item { ..item, panel } } else { item })
   }
 
+  claim @items.filter(item => item.id != id) == (old @items).filter(item => item.id != id)
+  claim @fold == old @fold and @has_settings_of(old self)
+
   from = @items.find_where(item => item.id == id) else return
   moved = Item { ..@items.remove(from), panel }
+  prove @items.filter(item => item.id != id) == (old @items).filter(item => item.id != id)
   @items.insert(position_for(@items, panel, index), moved)
   @arrangements.clear()
 }
 
 pub fn Flyer.remove(edit self, id: Int) {
   claim @items == (old @items).filter(item => item.id != id)
+  claim @fold == old @fold and @has_settings_of(old self)
 
   @items.retain(item => item.id != id)
   @arrangements.clear()
 }
 
 pub fn Flyer.rewrite(edit self, id: Int, block: Block) {
+  // That block is replaced where it stands. All else is kept, even the remembered arrangements.
+  claim @items
+    == (old @items).map(item => if item.id == id { Item { ..item, block } } else { item })
+  claim identical(self, Flyer { ..old self, items: @items })
+
   at = @items.find_where(item => item.id == id) else return
   @items[at].block = block
 }
@@ -111,21 +127,42 @@ pub fn Flyer.known_arrangement(self, fold: Fold) -> List<Int>? {
   if panels.size == @items.size { panels } else { none }
 }
 
+spec fn is_sound(proposed: [Int], items: [Item], fold: Fold) -> Bool {
+  proposed.size == items.size and every at, panel in proposed {
+    0 <= panel < fold.panel_count()
+      and (panel == cover) == (items[at].panel == cover)
+      and (at == 0 or proposed[at - 1] <= panel)
+  }
+}
+
 // Changes the fold, and moves each item to the panel that's proposed for it. The claims hold
 // whatever is proposed, since an item goes to the nearest panel that keeps them true.
 pub fn Flyer.refold(edit self, fold: Fold, proposed: [Int]) {
   require proposed.size == @items.size
-  claim @fold == fold
+  claim @fold == fold and @has_settings_of(old self)
 
   // Every block is kept, word for word and in order, and the cover has just what it had.
   claim @items.size == old @items.size
   claim every at, item in old @items { @items[at].id == item.id and @items[at].block == item.block }
   claim every at, item in old @items { (@items[at].panel == cover) == (item.panel == cover) }
 
+  // The old arrangement is remembered, and a sound proposal is followed exactly.
+  claim @arrangements.get(old @fold.panel_count()) == (old @items).map(item => item.panel)
+  claim if is_sound(proposed, old @items, fold) {
+    every at, panel in proposed { @items[at].panel == panel }
+  }
+
   @arrangements[@fold.panel_count()] = @items.map(item => item.panel)
 
   var earliest = cover + 1
   for at in 0..@items.size {
+    invariant @items.size == old @items.size
+    invariant every later in at..@items.size { @items[later] == (old @items)[later] }
+    invariant if is_sound(proposed, old @items, fold) {
+      earliest == (if at == 0 { cover + 1 } else { max(cover + 1, proposed[at - 1]) })
+        and every done in 0..at { @items[done].panel == proposed[done] }
+    }
+
     if @items[at].panel == cover { continue }
     earliest = proposed[at].clamp(earliest, fold.panel_count() - 1)
     @items[at].panel = earliest

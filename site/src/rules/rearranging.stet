@@ -9,11 +9,34 @@ import ./sheet { Sheet }
 const cost_of_parting = 200_000
 
 pub fn change_fold(edit changing: Flyer, fold: Fold) {
-  claim changing.fold == fold
+  claim changing.fold == fold and changing.has_settings_of(old changing)
+
+  // Every block is kept, word for word and in order, and the cover has just what it had.
+  claim changing.items.map(item => item.id) == (old changing.items).map(item => item.id)
   claim changing.items.map(item => item.block) == (old changing.items).map(item => item.block)
+  claim changing.items_on(cover) == (old changing).items_on(cover)
+
+  // Between a roll and a zigzag, which have as many panels, no block moves.
+  claim if fold.panel_count() == old changing.fold.panel_count() {
+    changing.items == old changing.items
+  }
 
   proposed = changing.known_arrangement(fold) else propose(changing, fold)
   changing.refold(fold, proposed)
+}
+
+// Only a proof calls this, and to a proof it's none if the call doesn't return.
+fn in_fold(source: Flyer, fold: Fold) -> Flyer? {
+  var changed = source
+  change_fold(edit changed, fold)
+  changed
+}
+
+// Trying a fold and going straight back puts every block where the owner had it.
+pub proof fn a_fold_can_be_tried(source: Flyer, fold: Fold) {
+  claim if in_fold(source, fold) is some(tried) and in_fold(tried, source.fold) is some(back) {
+    back.items == source.items
+  }
 }
 
 // The first and last panels keep their blocks, and the rest are spread over the panels between.

@@ -28,6 +28,7 @@ pub data Panel { name: Text, side: Side, leaf: Int, step: Int }
 
 // The panels in the order that a customer discovers them. A panel's number is its place here.
 pub fn Fold.panels(self) -> List<Panel> {
+  claim never panics
   claim result.size == @panel_count()
   claim every panel in result { 0 <= panel.leaf < @leaves }
 
@@ -85,6 +86,7 @@ pub table is_tucked(fold: Fold, leaf: Int) -> Bool {
 
 // The width of each leaf. What doesn't divide evenly goes to the cover, so that it hides the rest.
 pub fn leaf_widths(fold: Fold, sheet_width: SheetLength, tuck: Tuck) -> List<Int> {
+  claim never panics
   claim result.size == fold.leaves
   claim result.sum() == sheet_width
   claim every width in result { width >= sheet_width / 5 }

@@ -3,7 +3,7 @@
 import ./area { Area }
 import ./blocks { Block }
 import ./designs
-import ./flyer { Flyer, cover }
+import ./flyer { Flyer, Item, cover }
 import ./folds { Fold, Side }
 import ./fonts { Font }
 import ./pen { Art, Line }
@@ -33,6 +33,14 @@ pub fn Placed.area_of(self, line: Line) -> Area {
 
 pub fn room_on(flat: Sheet, panel: Int) -> Area { flat.panel_area(panel).grown(-margin) }
 
+spec fn is_above(upper: Area, lower: Area) -> Bool { upper.y + upper.height <= lower.y }
+
+spec fn are_in_order(frames: [Area]) -> Bool {
+  every later in 0..frames.size {
+    every earlier in 0..later { is_above(frames[earlier], frames[later]) }
+  }
+}
+
 pub fn lay_out(source: Flyer) -> List<Placed> {
   // Every block is placed once, on the right side of the paper and inside its own panel's margins.
   claim result.size == source.items.size
@@ -43,6 +51,15 @@ pub fn lay_out(source: Flyer) -> List<Placed> {
   claim every placed in result { placed.side == source.fold.panels()[placed.panel].side }
   claim every placed in result { room_on(source.sheet(), placed.panel).contains(placed.frame) }
 
+  // A panel's blocks run down it in the owner's order.
+  claim every later in 0..result.size {
+    every earlier in 0..later {
+      if result[earlier].panel == result[later].panel {
+        is_above(result[earlier].frame, result[later].frame)
+      }
+    }
+  }
+
   headings = source.theme.headings
   var columns = List<Column>()
   for panel in 0..source.fold.panel_count() {
@@ -52,14 +69,52 @@ pub fn lay_out(source: Flyer) -> List<Placed> {
 
   var all = List<Placed>()
   for at, item in source.items {
+    invariant all.size == at
+    invariant every done in 0..at {
+      all[done].frame == columns[source.items[done].panel].frames[rank(source.items, done)]
+    }
+
     zoom = columns[item.panel].zoom
-    frame = columns[item.panel].frames[source.items[..at].count(above => above.panel == item.panel)]
+    frame = columns[item.panel].frames[rank(source.items, at)]
     side = source.fold.panels()[item.panel].side
     art = designs.draw(item.block, frame.width, zoom, headings)
     all.push(Placed { id: item.id, panel: item.panel, side, block: item.block, frame, zoom, art })
   }
 
+  prove every later in 0..all.size {
+    every earlier in 0..later {
+      if source.items[earlier].panel == source.items[later].panel {
+        rank(source.items, earlier) < rank(source.items, later)
+      }
+    }
+  } by {
+    ranks_rise(source.items, earlier, later)
+  }
+
   all
+}
+
+// How many blocks are above this one on its panel.
+fn rank(items: [Item], at: Int) -> Int {
+  require 0 <= at < items.size
+
+  items[..at].count(above => above.panel == items[at].panel)
+}
+
+proof fn ranks_rise(items: [Item], earlier: Int, later: Int) {
+  require 0 <= earlier < later < items.size
+  claim if items[earlier].panel == items[later].panel { rank(items, earlier) < rank(items, later) }
+}
+
+// No block is printed over another, whichever panels they're on.
+pub proof fn blocks_are_apart(source: Flyer, earlier: Int, later: Int) {
+  require 0 <= earlier < later < source.items.size
+  claim if lay_out(source) returns all {
+    all[earlier].side != all[later].side or not all[earlier].frame.overlaps(all[later].frame)
+  }
+
+  (one, other) = (source.items[earlier].panel, source.items[later].panel)
+  if one != other { sheet.panels_are_apart(source.sheet(), one, other) }
 }
 
 // The panels whose type had to shrink so far that it's hard to read.
@@ -87,6 +142,7 @@ data Column { zoom: Int, frames: List<Area> }
 // first, and then to the gaps.
 fn fit(contents: [Block], room: Area, headings: Font) -> Column {
   claim every frame in result.frames { room.contains(frame) }
+  claim are_in_order(result.frames)
 
   // A full panel's smaller type may leave every word whole, and then nothing has to make room.
   var setting = largest_setting(contents, room, headings, makes_room: false)
@@ -145,7 +201,7 @@ fn largest_setting(
 fn stack(heights: [Int], room: Area) -> List<Area> {
   require room.height >= 0
   claim every frame in result { room.contains(frame) }
-  claim every at in 1..result.size { result[at - 1].bottom() <= result[at].y }
+  claim are_in_order(result)
 
   spare = max(0, room.height - heights.sum())
   gaps = max(0, heights.size - 1)

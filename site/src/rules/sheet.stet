@@ -17,6 +17,14 @@ pub fn Sheet.leaf_area(self, side: Side, leaf: Int) -> Area {
 }
 
 pub fn Sheet.panel_area(self, number: Int) -> Area {
+  require 0 <= number < @fold.panel_count()
+  claim never panics
+
+  // A panel is on the paper, and as tall as it.
+  claim 0 <= result.x and result.x + result.width <= @paper.width
+  claim result.y == 0 and result.height == @paper.height
+  claim result.width >= @paper.width / 5
+
   panel = @fold.panels()[number]
   @leaf_area(panel.side, panel.leaf)
 }
@@ -51,6 +59,13 @@ const tiled: List<Sheet> = all.filter(sheet => Side.all.all(side => sheet.is_til
 
 // On both sides, the panels run from one edge of the sheet to the other, with no gap or overlap.
 claim every sheet: Sheet { tiled.has(sheet) }
+
+pub proof fn panels_are_apart(flat: Sheet, one: Int, other: Int) {
+  require 0 <= one < other < flat.fold.panel_count()
+  claim if flat.fold.panels()[one].side == flat.fold.panels()[other].side {
+    not flat.panel_area(one).overlaps(flat.panel_area(other))
+  }
+}
 
 test "a roll fold's outside reads flap, back, cover" {
   sheet = Sheet { fold: :roll }

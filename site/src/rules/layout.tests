@@ -48,3 +48,10 @@ test "even with a hundred blocks on one panel" {
   for at in 0..100 { card.append(blocks.Kind.all[at % 7].example(), 1) }
   expect_nothing_cut_off(card)
 }
+
+test "or with more rows of hours than the panel has tenths of a millimeter" {
+  var card = Flyer(:half)
+  for _ in 0..3 { card.append(Block(:hours, body: "a\n".repeat(750)), 1) }
+  expect crowded_panels(lay_out(card)) == [1]
+  expect_nothing_cut_off(card)
+}

@@ -124,8 +124,10 @@ pub fn Pen.display(edit self, text: Str, style: Style, space: Int = 0) {
   @write(text, Style { ..style, size }, space: space)
 }
 
+// A rule shows at any zoom but 0. There nothing takes any room, so that any panel can be made to
+// fit.
 pub fn Pen.rule(edit self, width: Int, thickness: Int, tone: Tone, align: Align) {
-  area = @area_for(width, max(1, @scaled(thickness)), align)
+  area = @area_for(width, if @zoom == 0 { 0 } else { max(1, @scaled(thickness)) }, align)
   @art.bars.push(Bar { area, tone })
   @advance(area.height)
 }

@@ -9,7 +9,12 @@ const smallest_picture = 380
 // A coupon's dashed border and a picture's drawing aren't in the art, since they follow its frame.
 // Without `makes_room` it's only a trial, which may chop words, and says so in `is_chopped`.
 pub fn draw(block: Block, width: Int, zoom: Int, headings: Font, makes_room: Bool = true) -> Art {
-  var nib = Pen { right: width, block_width: width, zoom, makes_room }
+  require zoom >= 0
+  claim result.height >= 0
+  claim if zoom == 0 { result.height == 0 }
+  claim if block.kind == :picture { result.lines.is_empty() }
+
+  var nib = Pen(width, zoom, makes_room)
   match block.kind {
     :headline => headline(edit nib, block, headings)
     :offer => offer(edit nib, block, headings)

@@ -14,15 +14,19 @@ pub data Bar { area: Area, tone: Tone }
 
 // Its areas are measured from the block's own top left corner. `is_chopped` says that a word was
 // broken although there's room for it in the block.
-pub data Art {
-  height: Int = 0,
-  lines: List<Line> = [],
-  bars: List<Bar> = [],
-  is_chopped: Bool = false,
+pub type Art {
+  pub readonly height: Int = 0,
+  pub readonly lines: List<Line> = [],
+  pub readonly bars: List<Bar> = [],
+  pub readonly is_chopped: Bool = false,
 }
+  // Its height takes in all of its lines.
+  claim every line in @lines {
+    0 <= line.area.y and line.area.y + line.area.height <= @height
+  }
 
 // Sizes and spaces are given at full size, and drawn at `zoom` percent of that.
-pub data Pen {
+pub type Pen {
   left: Int = 0,
   right: Int,
   block_width: Int,
@@ -33,8 +37,10 @@ pub data Pen {
   // Whether any word has been too wide for its place at the size that was asked for.
   is_cramped: Bool = false,
   y: Int = 0,
-  art: Art = Art {},
+  pub readonly art: Art = Art {},
 }
+  claim @zoom >= 0 and 0 <= @art.height <= @y
+  claim if @zoom == 0 { @y == 0 }
 
 const tag_padding = 22
 const stacking_gap = 10
@@ -45,10 +51,19 @@ const readable_size = 25
 // It may be set at 6.8 points, which always leaves a little room for a tag and a coupon's border.
 const smallest_size = 24
 
+pub fn Pen.new(width: Int, zoom: Int, makes_room: Bool) -> Pen {
+  require zoom >= 0
+
+  Pen { right: width, block_width: width, zoom, makes_room }
+}
+
 pub fn Pen.width(self) -> Int { @right - @left }
 pub fn Pen.scaled(self, length: Int) -> Int { length * @zoom / 100 }
 
 fn Pen.advance(edit self, distance: Int) {
+  require distance >= 0
+  proved require if @zoom == 0 { distance == 0 }
+
   @y += distance
   @art.height = max(@art.height, @y)
 }
@@ -102,12 +117,12 @@ pub fn Pen.write(edit self, text: Str, style: Style, space: Int = 0) -> ignorabl
   for words in style.font.wrap(text, wanted, @width(), whole: whole) {
     size = @size_to_fit(words, style.font, wanted)
     area = @area_for(style.font.width(words, size), size * 6 / 5, style.align)
+    @advance(area.height)
     if not words.is_empty() {
       @art.lines.push(Line { text: words, area, font: style.font, size, tone: style.tone })
     }
 
     widest = max(widest, area.width)
-    @advance(area.height)
   }
 
   widest
@@ -201,9 +216,11 @@ fn Pen.fresh(self) -> Pen { Pen { ..self, is_cramped: false, art: Art {} } }
 
 // Adds what another pen has drawn, and goes on below it.
 fn Pen.keep(edit self, other: Pen) {
+  require other.zoom == @zoom
+
+  @advance(max(0, other.y - @y))
   @art.lines.extend(other.art.lines)
   @art.bars.extend(other.art.bars)
   if other.art.is_chopped { @art.is_chopped = true }
   if other.is_cramped { @is_cramped = true }
-  @advance(max(0, other.y - @y))
 }

@@ -41,6 +41,33 @@ spec fn are_in_order(frames: [Area]) -> Bool {
   }
 }
 
+spec fn is_drawn(
+  art: Art,
+  block: Block,
+  width: Int,
+  zoom: Int,
+  headings: Font,
+  makes_room: Bool,
+) -> Bool {
+  zoom >= 0
+    and designs.draw(block, width, zoom, headings, makes_room: makes_room) returns _
+    and identical(art, designs.draw(block, width, zoom, headings, makes_room: makes_room))
+}
+
+// A trial drawing counts too, if it left every word whole.
+spec fn is_drawing_of(art: Art, block: Block, width: Int, zoom: Int, headings: Font) -> Bool {
+  opaque
+  is_drawn(art, block, width, zoom, headings, true)
+    or (is_drawn(art, block, width, zoom, headings, false) and not art.is_chopped)
+}
+
+// Whether every line is between the top and the foot of a frame this tall.
+spec fn has_room_for(height: Int, art: Art) -> Bool {
+  every line in art.lines {
+    0 <= line.area.y and line.area.y + line.area.height <= height
+  }
+}
+
 pub fn lay_out(source: Flyer) -> List<Placed> {
   // Every block is placed once, on the right side of the paper and inside its own panel's margins.
   claim result.size == source.items.size
@@ -60,9 +87,32 @@ pub fn lay_out(source: Flyer) -> List<Placed> {
     }
   }
 
+  // Each is drawn for the width of its frame, and that's tall enough, however full the panel is.
+  claim every placed in result {
+    is_drawing_of(placed.art, placed.block, placed.frame.width, placed.zoom, source.theme.headings)
+  }
+
+  claim every placed in result { has_room_for(placed.frame.height, placed.art) }
+
   headings = source.theme.headings
   var columns = List<Column>()
   for panel in 0..source.fold.panel_count() {
+    invariant columns.size == panel
+    invariant every done, column in columns {
+      spec items = source.items.filter(item => item.panel == done)
+      column.arts.size == items.size
+        and column.frames.size == items.size
+        and every row, item in items {
+          is_drawing_of(
+            column.arts[row],
+            item.block,
+            column.frames[row].width,
+            column.zoom,
+            headings,
+          )
+        }
+    }
+
     contents = source.items_on(panel).map(item => item.block)
     columns.push(fit(contents, room_on(source.sheet(), panel), headings))
   }
@@ -74,10 +124,12 @@ pub fn lay_out(source: Flyer) -> List<Placed> {
       all[done].frame == columns[source.items[done].panel].frames[rank(source.items, done)]
     }
 
-    zoom = columns[item.panel].zoom
-    frame = columns[item.panel].frames[rank(source.items, at)]
+    column = columns[item.panel]
+    row = rank(source.items, at)
+    (zoom, frame, art) = (column.zoom, column.frames[row], column.arts[row])
+    proof rank_finds_it(source.items, at, item.panel)
+    prove is_drawing_of(art, item.block, frame.width, zoom, headings)
     side = source.fold.panels()[item.panel].side
-    art = designs.draw(item.block, frame.width, zoom, headings)
     all.push(Placed { id: item.id, panel: item.panel, side, block: item.block, frame, zoom, art })
   }
 
@@ -99,6 +151,15 @@ fn rank(items: [Item], at: Int) -> Int {
   require 0 <= at < items.size
 
   items[..at].count(above => above.panel == items[at].panel)
+}
+
+proof fn rank_finds_it(items: [Item], at: Int, panel: Int) {
+  require 0 <= at < items.size and items[at].panel == panel
+
+  spec on_panel = items.filter(item => item.panel == panel)
+  claim rank(items, at) < on_panel.size and identical(on_panel[rank(items, at)], items[at])
+
+  filter_join(items[..at], items[at..], item => item.panel == panel)
 }
 
 proof fn ranks_rise(items: [Item], earlier: Int, later: Int) {
@@ -136,28 +197,53 @@ pub fn emptiest_panel(fold: Fold, all: [Placed]) -> Int {
   if loads[cover].0 == 0 { cover } else { loads[cover + 1..].sorted()[0].1 }
 }
 
-data Column { zoom: Int, frames: List<Area> }
+// The drawings that were measured are the ones that are printed.
+data Column { zoom: Int, arts: List<Art>, frames: List<Area> }
 
 // A panel that's too full shrinks its type, and never drops a block. Spare room goes to pictures
 // first, and then to the gaps.
 fn fit(contents: [Block], room: Area, headings: Font) -> Column {
+  require room.width >= 0 and room.height >= 0
   claim every frame in result.frames { room.contains(frame) }
   claim are_in_order(result.frames)
+  claim result.arts.size == contents.size and result.frames.size == contents.size
+  claim every at, block in contents {
+    is_drawing_of(result.arts[at], block, result.frames[at].width, result.zoom, headings)
+  }
+
+  claim every at, art in result.arts { has_room_for(result.frames[at].height, art) }
 
   // A full panel's smaller type may leave every word whole, and then nothing has to make room.
   var setting = largest_setting(contents, room, headings, makes_room: false)
   if setting.arts.any(art => art.is_chopped) { setting = largest_setting(contents, room, headings) }
 
-  var heights = setting.arts.map(art => art.height)
+  heights = grow_pictures(contents, setting.arts.map(art => art.height), room)
+  Column { zoom: setting.zoom, arts: setting.arts, frames: stack(heights, room) }
+}
+
+// Shares the spare room among the pictures, until they're square.
+fn grow_pictures(contents: [Block], heights: [Int], room: Area) -> List<Int> {
+  proved require heights.size == contents.size and heights.sum() <= room.height
+  proved require room.width >= 0 and every height in heights { height >= 0 }
+  claim result.size == heights.size and result.sum() <= room.height
+  claim every height in result { height >= 0 }
+  claim every at, block in contents { block.kind == :picture or result[at] == heights[at] }
+
   spare = max(0, room.height - heights.sum() - 2 * gap * contents.size)
-  pictures = contents.count(block => block.kind == :picture)
+  share = spare / max(1, contents.count(block => block.kind == :picture))
+
+  var grown = List<Int>()
   for at, block in contents {
-    if block.kind == :picture {
-      heights[at] = min(heights[at] + spare / pictures, room.width)
-    }
+    invariant grown.size == at
+    invariant grown.sum()
+      <= heights[..at].sum() + share * contents[..at].count(other => other.kind == :picture)
+
+    grown.push(
+      if block.kind == :picture { min(heights[at] + share, room.width) } else { heights[at] }
+    )
   }
 
-  Column { zoom: setting.zoom, frames: stack(heights, room) }
+  grown
 }
 
 // A panel's blocks, drawn at one zoom.
@@ -167,6 +253,18 @@ fn Setting.height(self) -> Int {
   @arts.sum(art => art.height) + (@arts.size - 1) * gap * @zoom / 100
 }
 
+spec fn Setting.is_of(
+  self,
+  contents: [Block],
+  width: Int,
+  headings: Font,
+  makes_room: Bool,
+) -> Bool {
+  @arts.size == contents.size and every at, block in contents {
+    is_drawn(@arts[at], block, width, @zoom, headings, makes_room)
+  }
+}
+
 fn setting_at(
   zoom: Int,
   contents: [Block],
@@ -174,6 +272,9 @@ fn setting_at(
   headings: Font,
   makes_room: Bool,
 ) -> Setting {
+  claim result.zoom == zoom and result.is_of(contents, width, headings, makes_room)
+  claim if zoom == 0 { result.arts.sum(art => art.height) == 0 }
+
   arts = contents.map(block => designs.draw(block, width, zoom, headings, makes_room: makes_room))
   Setting { zoom, arts }
 }
@@ -184,17 +285,23 @@ fn largest_setting(
   headings: Font,
   makes_room: Bool = true,
 ) -> Setting {
+  require room.height >= 0
+  claim result.is_of(contents, room.width, headings, makes_room)
+  claim result.arts.sum(art => art.height) <= room.height
+
   full_size = setting_at(100, contents, room.width, headings, makes_room)
   if full_size.height() <= room.height { return full_size }
 
-  var fitting = 0, too_large = 100
-  while too_large - fitting > 1 {
-    zoom = (fitting + too_large) / 2
-    height = setting_at(zoom, contents, room.width, headings, makes_room).height()
-    if height <= room.height { fitting = zoom } else { too_large = zoom }
+  var fitting = setting_at(0, contents, room.width, headings, makes_room), too_large = 100
+  while too_large - fitting.zoom > 1 {
+    invariant fitting.is_of(contents, room.width, headings, makes_room) and fitting.zoom >= 0
+    invariant fitting.arts.sum(art => art.height) <= room.height
+
+    tried = setting_at((fitting.zoom + too_large) / 2, contents, room.width, headings, makes_room)
+    if tried.height() <= room.height { fitting = tried } else { too_large = tried.zoom }
   }
 
-  setting_at(fitting, contents, room.width, headings, makes_room)
+  fitting
 }
 
 // Stacks frames in the middle of `room`, with equal gaps between them.
@@ -202,13 +309,30 @@ fn stack(heights: [Int], room: Area) -> List<Area> {
   require room.height >= 0
   claim every frame in result { room.contains(frame) }
   claim are_in_order(result)
+  claim result.size == heights.size and every frame in result { frame.width == room.width }
+
+  // If they all fit, none is cut short.
+  spec all_fit = heights.sum() <= room.height and every height in heights { height >= 0 }
+  claim if all_fit {
+    every at, height in heights { result[at].height == height }
+  }
 
   spare = max(0, room.height - heights.sum())
   gaps = max(0, heights.size - 1)
   between = min(spare / max(1, gaps), 2 * gap)
 
   var frames = List<Area>(), y = room.y + (spare - between * gaps) / 2
-  for height in heights {
+  for at, height in heights {
+    invariant frames.size == at
+    invariant if all_fit {
+      (every done in 0..at { frames[done].height == heights[done] })
+        and (at == heights.size
+          or y + heights[at..].sum() + between * (gaps - at) <= room.y + room.height)
+    }
+
+    prove heights[at..].sum() == height + heights[at + 1..].sum()
+    prove if all_fit { heights[at + 1..].sum() >= 0 }
+    prove between * (gaps - at) >= 0
     frame = Area { ..room, y, height: height.clamp(0, room.bottom() - y) }
     frames.push(frame)
     y = min(frame.bottom() + between, room.bottom())

@@ -2,6 +2,7 @@
 import ./area { Area }
 import ./blocks { Block, Kind }
 import ./cutting
+import ./designs
 import ./flyer { Flyer }
 import ./fonts { Font }
 import ./layout { Placed }
@@ -284,4 +285,18 @@ test "so is the longest word that fits at 7 points, in every field and on every 
       }
     }
   }
+}
+
+// A layout keeps such a trial, so a block mustn't change just because its neighbor needs room.
+test "a trial that chops no word is the same as the real drawing" (
+  draft: Draft,
+  theme: Theme,
+  extra: u8,
+  shrinking: u8,
+) {
+  (width, zoom) = (500 + 5 * Int(extra), 100 - Int(shrinking) % 101)
+  trial = designs.draw(draft.block(), width, zoom, theme.headings, makes_room: false)
+  drawing = designs.draw(draft.block(), width, zoom, theme.headings)
+  expect not drawing.is_chopped
+  if not trial.is_chopped { expect trial == drawing }
 }

@@ -13,21 +13,45 @@ pub data Clash { coupon: Int, victim: Int, lines: List<Line> }
 // The hole that a coupon leaves, as it's seen from the other side.
 pub fn hole_behind(flat: Sheet, coupon: Placed) -> Area { flat.behind(coupon.frame.grown(slack)) }
 
-// Whether cutting out `coupon` harms `victim`. Something that's x from the left edge on one side is
-// x from the right edge on the other, so two points are back to back if their x's add up to the
-// sheet's width.
-spec fn harms(width: Int, coupon: Placed, victim: Placed) -> Bool {
+// Whether one of `victim`'s lines is within the slack of the paper behind `coupon`. Something
+// that's x from the left edge on one side is x from the right edge on the other, so two points are
+// back to back if their x's add up to the sheet's width.
+spec fn reaches(width: Int, coupon: Placed, victim: Placed, line: Line) -> Bool {
   cut = coupon.frame
+  x = victim.frame.x + line.area.x
+  y = victim.frame.y + line.area.y
+  x + cut.x - slack < width < x + line.area.width + cut.x + cut.width + slack
+    and cut.y - slack < y + line.area.height
+    and y < cut.y + cut.height + slack
+}
+
+// Whether cutting out `coupon` harms `victim`.
+pub spec fn harms(width: Int, coupon: Placed, victim: Placed) -> Bool {
   coupon.block.kind == :coupon
     and victim.block.is_essential
     and victim.side != coupon.side
-    and any line in victim.art.lines {
-      x = victim.frame.x + line.area.x
-      y = victim.frame.y + line.area.y
-      x + cut.x - slack < width < x + line.area.width + cut.x + cut.width + slack
-        and cut.y - slack < y + line.area.height
-        and y < cut.y + cut.height + slack
+    and any line in victim.art.lines { reaches(width, coupon, victim, line) }
+}
+
+// Whether a clash names these two blocks, and lists just the lines that the cut reaches, in order.
+spec fn tells_of(clash: Clash, width: Int, coupon: Placed, victim: Placed) -> Bool {
+  clash.coupon == coupon.id
+    and clash.victim == victim.id
+    and clash.lines == victim.art.lines.filter(line => reaches(width, coupon, victim, line))
+}
+
+spec fn have_distinct_ids(all: [Placed]) -> Bool {
+  every later in 0..all.size {
+    every earlier in 0..later { all[earlier].id != all[later].id }
+  }
+}
+
+spec fn have_distinct_pairs(found: [Clash]) -> Bool {
+  every later in 0..found.size {
+    every earlier in 0..later {
+      found[earlier].coupon != found[later].coupon or found[earlier].victim != found[later].victim
     }
+  }
 }
 
 pub fn clashes(flat: Sheet, all: [Placed]) -> List<Clash> {
@@ -35,7 +59,7 @@ pub fn clashes(flat: Sheet, all: [Placed]) -> List<Clash> {
   claim every coupon in all {
     every victim in all {
       if harms(flat.paper.width, coupon, victim) {
-        any clash in result { clash.coupon == coupon.id and clash.victim == victim.id }
+        any clash in result { tells_of(clash, flat.paper.width, coupon, victim) }
       }
     }
   }
@@ -43,16 +67,32 @@ pub fn clashes(flat: Sheet, all: [Placed]) -> List<Clash> {
   claim every clash in result {
     any coupon in all {
       any victim in all {
-        clash.coupon == coupon.id
-          and clash.victim == victim.id
-          and harms(flat.paper.width, coupon, victim)
+        harms(flat.paper.width, coupon, victim)
+          and tells_of(clash, flat.paper.width, coupon, victim)
       }
     }
   }
 
+  // No warning is given twice.
+  claim if have_distinct_ids(all) { have_distinct_pairs(result) }
+
   var found = List<Clash>()
-  for coupon in all {
-    for victim in all {
+  for at, coupon in all {
+    invariant if have_distinct_ids(all) {
+      have_distinct_pairs(found) and every clash in found {
+        every later in at..all.size { clash.coupon != all[later].id }
+      }
+    }
+
+    for next, victim in all {
+      invariant if have_distinct_ids(all) {
+        have_distinct_pairs(found) and every clash in found {
+          (every later in at + 1..all.size { clash.coupon != all[later].id })
+            and (clash.coupon != coupon.id
+              or every later in next..all.size { clash.victim != all[later].id })
+        }
+      }
+
       lines = lost_lines(flat, coupon, victim)
       if not lines.is_empty() {
         found.push(Clash { coupon: coupon.id, victim: victim.id, lines })
@@ -65,6 +105,8 @@ pub fn clashes(flat: Sheet, all: [Placed]) -> List<Clash> {
 
 fn lost_lines(flat: Sheet, coupon: Placed, victim: Placed) -> List<Line> {
   claim result.is_empty() == not harms(flat.paper.width, coupon, victim)
+  claim result.is_empty()
+    or result == victim.art.lines.filter(line => reaches(flat.paper.width, coupon, victim, line))
 
   if coupon.block.kind != :coupon or not victim.block.is_essential { return [] }
   if victim.side == coupon.side { return [] }
@@ -91,5 +133,29 @@ pub proof fn a_pin_misses(
   require all.has(other) and other.block.is_essential and other.side != coupon.side
   claim every line in other.art.lines {
     not has_dot(line.area, flat.paper.width - 1 - x - other.frame.x, y - other.frame.y)
+  }
+}
+
+// If a pin goes through a coupon or within 2 mm of it, and comes out in a line of
+// essential text, then a warning about that coupon lists that very line.
+pub proof fn a_pricked_line_is_listed(
+  flat: Sheet,
+  all: [Placed],
+  coupon: Placed,
+  other: Placed,
+  line: Line,
+  x: Int,
+  y: Int,
+) {
+  require all.has(coupon) and coupon.block.kind == :coupon
+  require all.has(other) and other.block.is_essential and other.side != coupon.side
+  require -20 <= x - coupon.frame.x < coupon.frame.width + 20
+  require -20 <= y - coupon.frame.y < coupon.frame.height + 20
+  require other.art.lines.has(line)
+  require has_dot(line.area, flat.paper.width - 1 - x - other.frame.x, y - other.frame.y)
+  claim if clashes(flat, all) returns found {
+    any clash in found {
+      clash.coupon == coupon.id and clash.victim == other.id and clash.lines.has(line)
+    }
   }
 }

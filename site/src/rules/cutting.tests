@@ -56,3 +56,22 @@ test "only the lines that the cut reaches are lost" {
   list = Block(:contact, body: "a\nb\nc\nd\ne\nf\ng\nh\ni")
   expect lost(with_two(:half, (coupon, 2), (list, 3))).join("") == "cdefg"
 }
+
+test "a line is lost if it's less than 2 mm from any edge of the cut" {
+  card = with_two(:half, (coupon, 2), (hours, 3))
+  [front, back] = layout.lay_out(card) else panic("the flyer has two blocks")
+  line = back.area_of(back.art.lines[0])
+
+  // A coupon 10 mm square is put above, below and on each side of the paper behind that line.
+  (left, right) = (2970 - line.right(), 2970 - line.x)
+  apart = each(19, 20)
+  (x, y) = each(
+    (left, line.y - apart - 100),
+    (left, line.bottom() + apart),
+    (left - apart - 100, line.y),
+    (right + apart, line.y),
+  )
+
+  small = Placed { ..front, frame: Area { x, y, width: 100, height: 100 } }
+  expect clashes(card.sheet(), [small, back]).size == if apart == 19 { 1 } else { 0 }
+}

@@ -9,6 +9,7 @@ import ./rules/folds { Fold }
 import ./rules/layout
 import ./rules/paper { Paper, Weight }
 import ./rules/rearranging
+import ./rules/safe_spots { Spot }
 import ./rules/samples
 import ./rules/themes { Theme }
 
@@ -82,6 +83,12 @@ pub fn add(kind: Kind, panel: Int, index: Int) {
 
 pub fn move(id: Int, panel: Int, index: Int) { change(it => it.move(id, panel, index)) }
 pub fn remove(id: Int) { change(it => it.remove(id)) }
+
+pub fn move_to_safety(coupon: Int) -> Spot? {
+  var spot: Spot? = none
+  change(it => spot = safe_spots.move_to_safety(edit it, coupon))
+  spot
+}
 
 pub fn rewrite(id: Int, reword: fn(edit Block), is_typed: Bool = false) {
   var block = (@draft.item(id) else return).block

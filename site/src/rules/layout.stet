@@ -178,8 +178,14 @@ pub proof fn blocks_are_apart(source: Flyer, earlier: Int, later: Int) {
   if one != other { sheet.panels_are_apart(source.sheet(), one, other) }
 }
 
+pub spec fn is_crowded(all: [Placed], panel: Int) -> Bool {
+  any placed in all { placed.panel == panel and placed.zoom < readable_zoom }
+}
+
 // The panels whose type had to shrink so far that it's hard to read.
 pub fn crowded_panels(all: [Placed]) -> List<Int> {
+  claim every panel: Int { result.has(panel) == is_crowded(all, panel) }
+
   var panels = List<Int>()
   for placed in all {
     if placed.zoom < readable_zoom and not panels.has(placed.panel) { panels.push(placed.panel) }

@@ -1,32 +1,152 @@
 // Finds somewhere better for a coupon that cuts into essential text.
 import ./cutting { Clash }
-import ./flyer { Flyer, cover }
+import ./flyer { Flyer, Item, cover }
 import ./layout
 
 pub data Spot { panel: Int, index: Int }
 
+// A coupon is never moved onto the cover, unless that's where the owner put it.
+spec fn is_allowed(source: Flyer, coupon: Int, spot: Spot) -> Bool {
+  others = source.items.count(item => item.panel == spot.panel and item.id != coupon)
+  source.item(coupon) is some(home)
+    and 0 <= spot.panel < source.fold.panel_count()
+    and (spot.panel != cover or home.panel == cover)
+    and 0 <= spot.index <= others
+}
+
+spec fn distance(source: Flyer, coupon: Int, spot: Spot) -> Int {
+  (spot.panel - (source.item(coupon)?.panel else 0)).abs()
+}
+
+// Whether the block whose id is `coupon` harms the one whose id is `victim`.
+spec fn cuts(card: Flyer, coupon: Int, victim: Int) -> Bool {
+  opaque
+  layout.lay_out(card) returns _ and any front in layout.lay_out(card) {
+    any back in layout.lay_out(card) {
+      front.id == coupon and back.id == victim and cutting.harms(card.paper.width, front, back)
+    }
+  }
+}
+
+spec fn is_crowded(card: Flyer, panel: Int) -> Bool {
+  opaque
+  layout.lay_out(card) returns _ and layout.is_crowded(layout.lay_out(card), panel)
+}
+
+// The coupon harms nothing, no other coupon does any new harm, and no panel is newly crowded.
+spec fn is_safe(before: Flyer, after: Flyer, coupon: Int) -> Bool {
+  opaque
+  is_harmless = every cutter: Int {
+    every victim: Int {
+      if cuts(after, cutter, victim) { cutter != coupon and cuts(before, cutter, victim) }
+    }
+  }
+
+  is_harmless and every panel: Int { is_crowded(before, panel) or not is_crowded(after, panel) }
+}
+
+// What "Move the coupon" does. It returns where the coupon went, or none if there's nowhere safe.
+pub fn move_to_safety(edit card: Flyer, coupon: Int) -> Spot? {
+  claim result == nearest(old card, coupon)
+  claim if result is some(spot) {
+    identical(card, moved(old card, coupon, spot)) and is_safe(old card, card, coupon)
+  } else {
+    identical(card, old card)
+  }
+
+  // The coupon ends up on that panel, and every other block stays where it was.
+  claim if result is some(spot) and (old card).item(coupon) is some(item) {
+    card.items.has(Item { ..item, panel: spot.panel })
+  }
+
+  claim card.items.filter(item => item.id != coupon)
+    == (old card.items).filter(item => item.id != coupon)
+
+  spot = try nearest(card, coupon)
+  card = moved(card, coupon, spot)
+  spot
+}
+
 // A place where the coupon does no harm, on the nearest panel that has one. A move shifts the
 // blocks around it too, so each place is tried by laying out the whole flyer.
-pub fn nearest(source: Flyer, coupon: Int) -> Spot? {
+fn nearest(source: Flyer, coupon: Int) -> Spot? {
+  claim if result is some(spot) {
+    is_allowed(source, coupon, spot) and is_safe(source, moved(source, coupon, spot), coupon)
+  }
+
+  // No safe place is overlooked, and none is on a nearer panel.
+  claim every spot: Spot {
+    spec is_nearer = if result is some(found) {
+      distance(source, coupon, spot) < distance(source, coupon, found)
+    }
+
+    if is_allowed(source, coupon, spot) and is_nearer {
+      moved(source, coupon, spot) returns _
+        and not is_safe(source, moved(source, coupon, spot), coupon)
+    }
+  }
+
   before = problems_of(source)
   for spot in spots_by_preference(source, coupon) {
-    var trial = copy source
-    trial.move(coupon, spot.panel, spot.index)
-    if problems_of(trial).improve_on(before, coupon) { return spot }
+    trial = moved(source, coupon, spot)
+    after = problems_of(trial)
+    proof improves_if_safe(before, after, source, trial, coupon)
+    if after.improve_on(before, coupon) { return spot }
   }
 
   none
 }
 
+fn moved(source: Flyer, coupon: Int, spot: Spot) -> Flyer {
+  var trial = copy source
+  trial.move(coupon, spot.panel, spot.index)
+  trial
+}
+
 data Problems { clashes: List<Clash>, crowded: List<Int> }
 
+spec fn Problems.has_clash(self, coupon: Int, victim: Int) -> Bool {
+  any clash in @clashes { clash.coupon == coupon and clash.victim == victim }
+}
+
+spec fn Problems.are_of(self, card: Flyer) -> Bool {
+  opaque
+  has_its_clashes = every coupon: Int {
+    every victim: Int { @has_clash(coupon, victim) == cuts(card, coupon, victim) }
+  }
+
+  has_its_clashes and every panel: Int { @crowded.has(panel) == is_crowded(card, panel) }
+}
+
 fn problems_of(source: Flyer) -> Problems {
+  claim result.are_of(source)
+
   all = layout.lay_out(source)
   Problems { clashes: cutting.clashes(source.sheet(), all), crowded: layout.crowded_panels(all) }
 }
 
+proof fn improves_if_safe(
+  before: Problems,
+  after: Problems,
+  source: Flyer,
+  trial: Flyer,
+  coupon: Int,
+) {
+  require before.are_of(source) and after.are_of(trial)
+  claim after.improve_on(before, coupon) == is_safe(source, trial, coupon)
+
+  prove every clash in after.clashes { cuts(trial, clash.coupon, clash.victim) }
+  prove every panel in after.crowded { is_crowded(trial, panel) }
+}
+
 // Whether the coupon is now harmless, with no new problem anywhere else.
 fn Problems.improve_on(self, before: Problems, coupon: Int) -> Bool {
+  spec is_harmless = every clash in @clashes {
+    clash.coupon != coupon and before.has_clash(clash.coupon, clash.victim)
+  }
+
+  claim result == (is_harmless and every panel in @crowded { before.crowded.has(panel) })
+
   for clash in @clashes {
     is_old =
       before.clashes.any(other => other.coupon == clash.coupon and other.victim == clash.victim)
@@ -36,15 +156,33 @@ fn Problems.improve_on(self, before: Problems, coupon: Int) -> Bool {
   @crowded.all(panel => before.crowded.has(panel))
 }
 
-// Within a panel the top and the foot come first, since scissors reach those most easily. A coupon
-// is never moved onto the cover, unless that's where the owner put it.
+// Within a panel the top and the foot come first, since scissors reach those most easily.
 fn spots_by_preference(source: Flyer, coupon: Int) -> List<Spot> {
+  claim every spot in result { is_allowed(source, coupon, spot) }
+  claim every spot: Spot {
+    if is_allowed(source, coupon, spot) { result.has(spot) }
+  }
+
+  claim every later in 0..result.size {
+    every earlier in 0..later {
+      distance(source, coupon, result[earlier]) <= distance(source, coupon, result[later])
+    }
+  }
+
   home = (source.item(coupon) else return []).panel
 
   var spots = List<Spot>()
   for panel in min(home, cover + 1)..source.fold.panel_count() {
+    invariant every spot: Spot {
+      if is_allowed(source, coupon, spot) and spot.panel < panel { spots.has(spot) }
+    }
+
     others = source.items.count(item => item.panel == panel and item.id != coupon)
     places = List.filled_by(others + 1, index => Spot { panel, index })
+    prove every spot: Spot {
+      if is_allowed(source, coupon, spot) and spot.panel == panel { places[spot.index] == spot }
+    }
+
     spots.append(places.sorted_by(spot => min(spot.index, others - spot.index)))
   }
 

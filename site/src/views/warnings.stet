@@ -3,7 +3,6 @@
 import icons { Icon }
 import widgets/toasts
 import ../rules/cutting { Clash }
-import ../rules/safe_spots
 import ../studio
 
 const quoted_lines = 3
@@ -53,13 +52,12 @@ pub view Warnings() {
 }
 
 fn move_to_safety(coupon: Int) {
-  spot = safe_spots.nearest(studio.draft, coupon) else {
+  spot = studio.move_to_safety(coupon) else {
     advice = "Try another fold, or move the text that's behind it."
     toasts.show("There's no safe place for this coupon. {advice}", kind: :warning, duration: 9s)
     return
   }
 
-  studio.move(coupon, spot.panel, spot.index)
   toasts.show("The coupon is now in a safe place on panel {spot.panel + 1}.", kind: :success)
 }
 

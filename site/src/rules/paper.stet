@@ -14,6 +14,16 @@ pub table Paper | label: Str  | width: SheetLength | height: SheetLength {
   legal         | "US Legal"  | 3556               | 2159
 }
 
+// These are the true sizes: A4 is 297 by 210 mm, Letter 11 by 8.5 inches, and Legal 14 by 8.5.
+claim every size: Paper {
+  spec inch = 254
+  (size.width, size.height) == match size {
+    :a4 => (297 * 10, 210 * 10)
+    :letter => (11 * inch, 17 * inch / 2)
+    :legal => (14 * inch, 17 * inch / 2)
+  }
+}
+
 // `tuck` is how much narrower a panel has to be to lie flat inside a fold of this paper.
 pub table Weight | label: Str       | tuck: Tuck {
   office         | "Office paper"   | 20

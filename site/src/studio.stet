@@ -91,9 +91,15 @@ pub fn move_to_safety(coupon: Int) -> Spot? {
 }
 
 pub fn rewrite(id: Int, reword: fn(edit Block), is_typed: Bool = false) {
-  var block = (@draft.item(id) else return).block
-  reword(edit block)
-  change(it => it.rewrite(id, block), typed_block: if is_typed { id } else { none })
+  // The block is read inside the change, since another tab may have saved newer words in it.
+  change(
+    it => {
+      var block = (it.item(id) else return).block
+      reword(edit block)
+      it.rewrite(id, block)
+    },
+    typed_block: if is_typed { id } else { none },
+  )
 }
 
 pub fn open(other: Flyer) {

@@ -1,5 +1,8 @@
+import json
 import test_tabs { BrowserTab, css, open_tab }
 import ./helpers { all_blocks, blocks_on, send }
+import ./rules/blocks { Block, picture }
+import ./rules/flyer { Flyer }
 
 with test_tabs
 
@@ -48,6 +51,41 @@ test "two tabs share one flyer, and neither can undo the other's work" {
   second.click("Remove")
   expect blocks_on(first, 6) == ["Opening hours"]
   expect first.is_disabled("Undo") and first.is_visible("Paper and colors")
+}
+
+// A tab that the browser has frozen doesn't hear of what another one saves.
+fn save_unheard(tab: BrowserTab, card: Flyer) {
+  tab.store(:local, "flyer", json.encode(card), is_heard: false)
+}
+
+test "changing one field keeps what another tab wrote in the block's others" {
+  var card = Flyer(:half)
+  id = card.append(Block(:offer, "Rye", detail: "$6"), 1)
+  tab = open_tab("/")
+  tab.store(:local, "flyer", json.encode(card))
+  tab.press_in("Edit Rye", "enter")
+
+  card.rewrite(id, Block(:offer, "Rye", detail: "$7"))
+  save_unheard(tab, card)
+  tab.type("Name", "Dark rye")
+  expect tab.texts(css("[data-paper='2'] .block text")) == ["Dark rye", "$7"]
+}
+
+test "a coupon is moved to a place that's safe in the flyer as another tab left it" {
+  var card = Flyer(:half)
+  card.append(Block(:coupon, "Free tea"), 2)
+  card.append(picture(:cake), 2)
+  card.append(Block(:hours, "Open daily"), 3)
+  below = card.append(picture(:cake), 3)
+  tab = open_tab("/")
+  tab.store(:local, "flyer", json.encode(card))
+
+  // Until this change, the foot of the coupon's own panel was safe.
+  card.rewrite(below, Block(:contact, body: "line\n".repeat(27)))
+  save_unheard(tab, card)
+  tab.click("Move the coupon")
+  expect blocks_on(tab, 2) == ["Free tea"]
+  expect tab.is_visible("No coupon cuts through essential text.")
 }
 
 test "saved text that puts a block on a missing panel isn't loaded" {

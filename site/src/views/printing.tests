@@ -5,7 +5,9 @@ import ../rules/area { Area }
 import ../rules/blocks { Block }
 import ../rules/flyer { Flyer }
 import ../rules/folds { Fold }
+import ../rules/layout
 import ../rules/paper { Paper }
+import ../rules/samples
 import ../rules/sheet
 
 with test_tabs
@@ -105,6 +107,32 @@ test "every sheet is printed at its true size, with numbered marks where its pan
     expect tab.texts(css(".printout .fold-number"))
       == List.filled_by(creases.size, at => "{at + 1}")
     expect printed(tab, "inside", ".fold-number").map(number => number.x) == creases.map(x => x + 8)
+  }
+}
+
+test "each line and each coupon is printed where the coupon check takes it to be" {
+  set_time_limit(120s)
+  tab = open_tab("/")
+  tab.set_printing(true)
+  for card in [samples.florist(), samples.bike_shop(), samples.bakery()] {
+    tab.store(:local, "flyer", json.encode(card))
+    for number, panel in card.fold.panels() {
+      contents = layout.lay_out(card).filter(placed => placed.panel == number)
+      selector = "[data-panel='{number + 1}']"
+      wanted = contents.flat_map(placed => placed.art.lines.map(line => placed.area_of(line)))
+      drawn = printed(tab, panel.side.name, "{selector} text")
+      expect drawn.size == wanted.size
+
+      // A browser's box follows the font, so it may differ by a millimeter. The cut allows for two.
+      for at, area in wanted {
+        expect area.grown(10).contains(drawn[at]) and drawn[at].grown(10).contains(area)
+      }
+
+      cuts = contents.filter(placed => placed.block.kind == :coupon).map(placed => placed.frame)
+      if not cuts.is_empty() {
+        expect printed(tab, panel.side.name, "{selector} .cut-line") == cuts
+      }
+    }
   }
 }
 

@@ -35,6 +35,23 @@ test "a warning quotes whole words, and marks the lines where they're printed" {
   expect tab.count(css("[data-paper='8'] .lost[y='1301'][width='406']")) == 1
 }
 
+test "only the lines that the cut reaches are quoted and turn red, on their own side" {
+  var card = Flyer(:half)
+  card.append(Block(:coupon, "Free tea"), 2)
+  card.append(Block(:contact, body: "a\nb\nc\nd\ne\nf\ng\nh\ni"), 3)
+  tab = open_tab("/")
+  tab.store(:local, "flyer", json.encode(card))
+  tab.click("Flat sheet")
+  expect tab.texts(css(".cut p"))
+    == ["Cutting out “Free tea” cuts into “Contact” on panel 4, where it says “c / d / e…”"]
+
+  // Nine lines of 60 begin at 780, and the cut reaches from c to g.
+  expect tab.count(css(".side-outside .lost")) == 5 and tab.count(css(".side-inside .lost")) == 0
+  for y in [900, 960, 1020, 1080, 1140] {
+    expect tab.count(css(".side-outside .lost[y='{y}'][height='60']")) == 1
+  }
+}
+
 test "a new fold can bring a warning" {
   tab = open_tab("/")
   tab.click("Half fold")

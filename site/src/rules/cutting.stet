@@ -78,6 +78,7 @@ pub fn clashes(flat: Sheet, all: [Placed]) -> List<Clash> {
 
   var found = List<Clash>()
   for at, coupon in all {
+    // Each clash so far is about an earlier coupon, so this one's can't repeat it.
     invariant if have_distinct_ids(all) {
       have_distinct_pairs(found) and every clash in found {
         every later in at..all.size { clash.coupon != all[later].id }

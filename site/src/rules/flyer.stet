@@ -158,6 +158,13 @@ pub fn Flyer.refold(edit self, fold: Fold, proposed: [Int]) {
   for at in 0..@items.size {
     invariant @items.size == old @items.size
     invariant every later in at..@items.size { @items[later] == (old @items)[later] }
+
+    // The items that are done are in order, and none is past `earliest`.
+    invariant every later in 0..at {
+      @items[later].panel <= earliest
+        and every earlier in 0..later { @items[earlier].panel <= @items[later].panel }
+    }
+
     invariant if is_sound(proposed, old @items, fold) {
       earliest == (if at == 0 { cover + 1 } else { max(cover + 1, proposed[at - 1]) })
         and every done in 0..at { @items[done].panel == proposed[done] }

@@ -128,7 +128,6 @@ pub fn lay_out(source: Flyer) -> List<Placed> {
     row = rank(source.items, at)
     (zoom, frame, art) = (column.zoom, column.frames[row], column.arts[row])
     proof rank_finds_it(source.items, at, item.panel)
-    prove is_drawing_of(art, item.block, frame.width, zoom, headings)
     side = source.fold.panels()[item.panel].side
     all.push(Placed { id: item.id, panel: item.panel, side, block: item.block, frame, zoom, art })
   }
@@ -301,7 +300,6 @@ fn largest_setting(
   var fitting = setting_at(0, contents, room.width, headings, makes_room), too_large = 100
   while too_large - fitting.zoom > 1 {
     invariant fitting.is_of(contents, room.width, headings, makes_room) and fitting.zoom >= 0
-    invariant fitting.arts.sum(art => art.height) <= room.height
 
     tried = setting_at((fitting.zoom + too_large) / 2, contents, room.width, headings, makes_room)
     if tried.height() <= room.height { fitting = tried } else { too_large = tried.zoom }

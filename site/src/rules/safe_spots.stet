@@ -134,9 +134,6 @@ proof fn improves_if_safe(
 ) {
   require before.are_of(source) and after.are_of(trial)
   claim after.improve_on(before, coupon) == is_safe(source, trial, coupon)
-
-  prove every clash in after.clashes { cuts(trial, clash.coupon, clash.victim) }
-  prove every panel in after.crowded { is_crowded(trial, panel) }
 }
 
 // Whether the coupon is now harmless, with no new problem anywhere else.

@@ -31,7 +31,16 @@ pub fn Placed.area_of(self, line: Line) -> Area {
   Area { ..line.area, x: @frame.x + line.area.x, y: @frame.y + line.area.y }
 }
 
-pub fn room_on(flat: Sheet, panel: Int) -> Area { flat.panel_area(panel).grown(-margin) }
+pub fn room_on(flat: Sheet, panel: Int) -> Area {
+  require 0 <= panel < flat.fold.panel_count()
+
+  // It's all of the panel but 8.5 mm at each edge.
+  spec whole = flat.panel_area(panel)
+  claim result.x == whole.x + 85 and result.width == whole.width - 2 * 85
+  claim result.y == 85 and result.height == flat.paper.height - 2 * 85
+
+  flat.panel_area(panel).grown(-margin)
+}
 
 spec fn is_above(upper: Area, lower: Area) -> Bool { upper.y + upper.height <= lower.y }
 

@@ -42,6 +42,13 @@ pub fn room_on(flat: Sheet, panel: Int) -> Area {
   flat.panel_area(panel).grown(-margin)
 }
 
+spec fn is_inside(inner: Area, outer: Area) -> Bool {
+  outer.x <= inner.x
+    and inner.x + inner.width <= outer.x + outer.width
+    and outer.y <= inner.y
+    and inner.y + inner.height <= outer.y + outer.height
+}
+
 spec fn is_above(upper: Area, lower: Area) -> Bool { upper.y + upper.height <= lower.y }
 
 spec fn are_in_order(frames: [Area]) -> Bool {
@@ -85,7 +92,9 @@ pub fn lay_out(source: Flyer) -> List<Placed> {
   }
 
   claim every placed in result { placed.side == source.fold.panels()[placed.panel].side }
-  claim every placed in result { room_on(source.sheet(), placed.panel).contains(placed.frame) }
+  claim every placed in result {
+    is_inside(placed.frame, room_on(source.sheet(), placed.panel))
+  }
 
   // A panel's blocks run down it in the owner's order.
   claim every later in 0..result.size {
@@ -218,7 +227,7 @@ data Column { zoom: Int, arts: List<Art>, frames: List<Area> }
 // first, and then to the gaps.
 fn fit(contents: [Block], room: Area, headings: Font) -> Column {
   require room.width >= 0 and room.height >= 0
-  claim every frame in result.frames { room.contains(frame) }
+  claim every frame in result.frames { is_inside(frame, room) }
   claim are_in_order(result.frames)
   claim result.arts.size == contents.size and result.frames.size == contents.size
   claim every at, block in contents {
@@ -320,7 +329,7 @@ fn largest_setting(
 // Stacks frames in the middle of `room`, with equal gaps between them.
 fn stack(heights: [Int], room: Area) -> List<Area> {
   require room.height >= 0
-  claim every frame in result { room.contains(frame) }
+  claim every frame in result { is_inside(frame, room) }
   claim are_in_order(result)
   claim result.size == heights.size and every frame in result { frame.width == room.width }
 

@@ -34,6 +34,8 @@ pub fn Placed.area_of(self, line: Line) -> Area {
 pub fn room_on(flat: Sheet, panel: Int) -> Area {
   require 0 <= panel < flat.fold.panel_count()
 
+  claim never panics
+
   // It's all of the panel but 8.5 mm at each edge.
   spec whole = flat.panel_area(panel)
   claim result.x == whole.x + 85 and result.width == whole.width - 2 * 85
@@ -43,6 +45,7 @@ pub fn room_on(flat: Sheet, panel: Int) -> Area {
 }
 
 spec fn is_inside(inner: Area, outer: Area) -> Bool {
+  opaque
   outer.x <= inner.x
     and inner.x + inner.width <= outer.x + outer.width
     and outer.y <= inner.y
@@ -79,6 +82,7 @@ spec fn is_drawing_of(art: Art, block: Block, width: Int, zoom: Int, headings: F
 
 // Whether every line is between the top and the foot of a frame this tall.
 spec fn has_room_for(height: Int, art: Art) -> Bool {
+  opaque
   every line in art.lines {
     0 <= line.area.y and line.area.y + line.area.height <= height
   }
@@ -116,20 +120,7 @@ pub fn lay_out(source: Flyer) -> List<Placed> {
   var columns = List<Column>()
   for panel in 0..source.fold.panel_count() {
     invariant columns.size == panel
-    invariant every done, column in columns {
-      spec items = source.items.filter(item => item.panel == done)
-      column.arts.size == items.size
-        and column.frames.size == items.size
-        and every row, item in items {
-          is_drawing_of(
-            column.arts[row],
-            item.block,
-            column.frames[row].width,
-            column.zoom,
-            headings,
-          )
-        }
-    }
+    invariant every done, column in columns { column.is_for(source, done) }
 
     contents = source.items_on(panel).map(item => item.block)
     columns.push(fit(contents, room_on(source.sheet(), panel), headings))
@@ -146,6 +137,11 @@ pub fn lay_out(source: Flyer) -> List<Placed> {
     row = rank(source.items, at)
     (zoom, frame, art) = (column.zoom, column.frames[row], column.arts[row])
     proof rank_finds_it(source.items, at, item.panel)
+
+    // This row is the item's own, so what holds for its column holds for it.
+    prove is_inside(frame, room_on(source.sheet(), item.panel))
+      and is_drawing_of(art, item.block, frame.width, zoom, headings)
+      and has_room_for(frame.height, art)
     side = source.fold.panels()[item.panel].side
     all.push(Placed { id: item.id, panel: item.panel, side, block: item.block, frame, zoom, art })
   }
@@ -222,6 +218,21 @@ pub fn emptiest_panel(fold: Fold, all: [Placed]) -> Int {
 
 // The drawings that were measured are the ones that are printed.
 data Column { zoom: Int, arts: List<Art>, frames: List<Area> }
+
+// All that `fit` says of a column, for one of a flyer's panels.
+spec fn Column.is_for(self, source: Flyer, panel: Int) -> Bool {
+  opaque
+  items = source.items.filter(item => item.panel == panel)
+  0 <= panel < source.fold.panel_count()
+    and @arts.size == items.size
+    and @frames.size == items.size
+    and are_in_order(@frames)
+    and every row, item in items {
+      is_inside(@frames[row], room_on(source.sheet(), panel))
+        and is_drawing_of(@arts[row], item.block, @frames[row].width, @zoom, source.theme.headings)
+        and has_room_for(@frames[row].height, @arts[row])
+    }
+}
 
 // A panel that's too full shrinks its type, and never drops a block. Spare room goes to pictures
 // first, and then to the gaps.

@@ -32,3 +32,16 @@ test "any other file is refused, and changes nothing" {
   expect tab.has_text(css(".toast"), "That file isn't a flyer from this page.")
   expect all_blocks(tab).size == 16 and tab.is_disabled("Undo")
 }
+
+test "a flyer that a sample replaced can be had back after a reload" {
+  tab = open_tab("/")
+  tab.press_in("Edit Early Bird Bakery", "enter")
+  tab.type("Name", "Rosa's Bread")
+  tab.click("New")
+  tab.click("Florist sample")
+  tab.reload()
+  tab.click("New")
+  tab.click("Earlier flyers")
+  tab.click("Rosa's Bread (roll fold, 16 blocks)")
+  expect blocks_on(tab, 1) == ["Picture: wheat", "Rosa's Bread"]
+}

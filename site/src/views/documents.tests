@@ -1,5 +1,8 @@
-import test_tabs { css, open_tab }
+import json
+import test_tabs { BrowserTab, css, open_tab }
 import ../helpers { all_blocks, blocks_on }
+import ../rules/blocks { Block }
+import ../rules/flyer { Flyer }
 
 with test_tabs
 
@@ -44,4 +47,55 @@ test "a flyer that a sample replaced can be had back after a reload" {
   tab.click("Earlier flyers")
   tab.click("Rosa's Bread (roll fold, 16 blocks)")
   expect blocks_on(tab, 1) == ["Picture: wheat", "Rosa's Bread"]
+}
+
+fn shop(number: Int) -> Text {
+  var card = Flyer(:half)
+  card.append(Block(:headline, "Shop {number}"), 0)
+  json.encode(card)
+}
+
+fn bring_back(tab: BrowserTab, number: Int) {
+  tab.click("New")
+  tab.click("Earlier flyers")
+  tab.click("Shop {number} (half fold, 1 block)")
+}
+
+type Step = blank | sample | file | earlier | undo | reload | other_tab
+
+test "however a flyer is replaced, and whatever comes after, it can be had back" {
+  set_time_limit(120s)
+  replacing = each(Step.blank, Step.sample, Step.file, Step.earlier)
+  steps = [Step.file, replacing, each(Step.undo, Step.reload, Step.other_tab)]
+  tab = open_tab("/")
+  tab.store(:local, "flyer", shop(0))
+
+  // These are the numbers of the shops whose flyers were on the page when another took their place.
+  var replaced = List<Int>()
+  for at, step in steps {
+    shown = all_blocks(tab).first()?.strip_prefix("Shop ")?.to_int()
+    match step {
+      :blank | :sample => {
+        tab.click("New")
+        tab.click(if step == :blank { "Blank flyer" } else { "Bike shop sample" })
+      }
+      :file => {
+        tab.add_file("{at}.json", "application/json", shop(at + 1).bytes)
+        tab.type(css("input[type=file]"), "{at}.json")
+      }
+      :earlier => bring_back(tab, replaced.first() else continue)
+      :undo => tab.press("ctrl+z")
+      :reload => tab.reload()
+      :other_tab => tab.store(:local, "flyer", shop(at + 1))
+    }
+
+    is_replacing = step is :blank | :sample | :file | :earlier
+    if is_replacing and shown is some(number) { replaced.push(number) }
+  }
+
+  tab.reload()
+  for number in replaced {
+    bring_back(tab, number)
+    expect all_blocks(tab) == ["Shop {number}"]
+  }
 }

@@ -11,10 +11,12 @@ import ./rules/paper { Paper, Weight }
 import ./rules/rearranging
 import ./rules/safe_spots { Spot }
 import ./rules/samples
+import ./rules/shelf
 import ./rules/themes { Theme }
 
 // Undo mustn't take back what another tab has done.
 live store = storage.slot("flyer", samples.bakery(), on.outside_change: forget_history())
+live shelf_store = storage.slot("shelf", List<Flyer>())
 
 var history = History<Flyer>.new(max_steps: 200)
 
@@ -25,6 +27,7 @@ pub live can_undo = @history.can_undo()
 pub live can_redo = @history.can_redo()
 
 pub live draft = @store.value
+pub live earlier_flyers = @shelf_store.value
 pub live sheet = @draft.sheet()
 pub live theme = @draft.theme
 pub live placed = layout.lay_out(@draft)
@@ -103,6 +106,9 @@ pub fn rewrite(id: Int, reword: fn(edit Block), is_typed: Bool = false) {
 }
 
 pub fn open(other: Flyer) {
+  @store.read_again()
+  replaced = copy @draft
+  if shelf.is_worth_keeping(replaced) { @shelf_store.change(it => shelf.put(edit it, replaced)) }
   change(it => it = other)
   select(none)
 }

@@ -1,4 +1,4 @@
-// Starting another flyer, and keeping one in a file.
+// Starting another flyer, going back to an earlier one, and keeping one in a file.
 import browser
 import icons { Icon }
 import json
@@ -7,6 +7,7 @@ import widgets/menus
 import widgets/toasts
 import ../rules/flyer { Flyer }
 import ../rules/samples
+import ../rules/shelf
 import ../studio
 
 const way_back = "Undo brings back the one that you had."
@@ -14,6 +15,11 @@ const way_back = "Undo brings back the one that you had."
 fn start(template: Flyer) {
   studio.start_from(template)
   toasts.show("This is a new flyer. {way_back}")
+}
+
+fn reopen(saved: Flyer) {
+  studio.open(saved)
+  toasts.show("The flyer is open. {way_back}")
 }
 
 fn download() {
@@ -25,8 +31,7 @@ action open_file(file: File) {
 
   text = (await Files.read_text(file)) else ""
   if json.try_decode<Flyer>(text) is some(saved) {
-    studio.open(saved)
-    toasts.show("The flyer is open. {way_back}")
+    reopen(saved)
   } else {
     toasts.show("That file isn't a flyer from this page.", kind: :error)
   }
@@ -39,6 +44,14 @@ pub view DocumentButtons() {
     <menus.MenuItem on.click={start(samples.bakery())}>"Bakery sample"</menus.MenuItem>
     <menus.MenuItem on.click={start(samples.florist())}>"Florist sample"</menus.MenuItem>
     <menus.MenuItem on.click={start(samples.bike_shop())}>"Bike shop sample"</menus.MenuItem>
+    if not studio.earlier_flyers.is_empty() {
+      <menus.Submenu>
+        view label() { "Earlier flyers" }
+        for at, earlier in studio.earlier_flyers key at {
+          <menus.MenuItem on.click={reopen(earlier)}>{shelf.describe(earlier)}</menus.MenuItem>
+        }
+      </menus.Submenu>
+    }
   </menus.Menu>
   <uploads.FileButton
     class="ghost icon"

@@ -99,3 +99,17 @@ test "however a flyer is replaced, and whatever comes after, it can be had back"
     expect all_blocks(tab) == ["Shop {number}"]
   }
 }
+
+test "looking through the samples adds nothing to the earlier flyers" {
+  tab = open_tab("/")
+  tab.store(:local, "flyer", shop(1))
+  for choice in ["Bakery sample", "Blank flyer", "Florist sample", "Bike shop sample"] {
+    tab.click("New")
+    tab.click(choice)
+  }
+
+  tab.click("New")
+  tab.click("Earlier flyers")
+  expect tab.texts(css("[role=menuitem]")).filter(label => label.contains(" fold, "))
+    == ["Shop 1 (half fold, 1 block)"]
+}

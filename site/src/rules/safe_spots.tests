@@ -45,3 +45,23 @@ test "the bakery's warnings can all be cleared, in every fold" {
 
   expect problems_of(card) == Problems { clashes: [], crowded: [] }
 }
+
+test "it isn't sent to a panel that's already too full to read" {
+  var card = Flyer(:half)
+  card.append(Block(:note, body: "line\n".repeat(60)), 1)
+  id = card.append(tea, 2)
+  card.append(Block(:contact, body: "line\n".repeat(32)), 3)
+  expect problems_of(card).crowded == [1]
+  expect nearest(card, id) == Spot { panel: 3, index: 0 }
+}
+
+test "it isn't left where another coupon cuts into it" {
+  var card = Flyer(:half)
+  card.append(Block(:note, body: "line\n".repeat(5)), 2)
+  id = card.append(tea, 2)
+  card.append(Block { ..Block(:coupon, body: "line\n".repeat(7)), is_essential: false }, 3)
+  card.append(Block(:hours, "Open daily"), 3)
+  expect problems_of(card).clashes.map(clash => (clash.coupon, clash.victim)) == [(2, 4), (3, 2)]
+  expect move_to_safety(edit card, id) is not none
+  expect problems_of(card).clashes == []
+}

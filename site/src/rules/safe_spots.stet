@@ -33,16 +33,23 @@ spec fn is_crowded(card: Flyer, panel: Int) -> Bool {
   layout.lay_out(card) returns _ and layout.is_crowded(layout.lay_out(card), panel)
 }
 
-// The coupon harms nothing, no other coupon does any new harm, and no panel is newly crowded.
+// The coupon neither harms nor is harmed, and no other coupon does any new harm. A panel is crowded
+// only if it was already, and then it has gained no block.
 spec fn is_safe(before: Flyer, after: Flyer, coupon: Int) -> Bool {
   opaque
   is_harmless = every cutter: Int {
     every victim: Int {
-      if cuts(after, cutter, victim) { cutter != coupon and cuts(before, cutter, victim) }
+      if cuts(after, cutter, victim) {
+        cutter != coupon and victim != coupon and cuts(before, cutter, victim)
+      }
     }
   }
 
-  is_harmless and every panel: Int { is_crowded(before, panel) or not is_crowded(after, panel) }
+  is_harmless and every panel: Int {
+    if is_crowded(after, panel) {
+      is_crowded(before, panel) and after.items_on(panel).size <= before.items_on(panel).size
+    }
+  }
 }
 
 // What "Move the coupon" does. It returns where the coupon went, or none if there's nowhere safe.

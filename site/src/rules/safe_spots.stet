@@ -98,7 +98,9 @@ fn nearest(source: Flyer, coupon: Int) -> Spot? {
     trial = moved(source, coupon, spot)
     after = problems_of(trial)
     proof improves_if_safe(before, after, source, trial, coupon)
-    if after.improve_on(before, coupon) { return spot }
+    if after.improve_on(before, coupon) and not adds_to(after.crowded, source, trial) {
+      return spot
+    }
   }
 
   none
@@ -108,6 +110,10 @@ fn moved(source: Flyer, coupon: Int, spot: Spot) -> Flyer {
   var trial = copy source
   trial.move(coupon, spot.panel, spot.index)
   trial
+}
+
+fn adds_to(panels: [Int], source: Flyer, trial: Flyer) -> Bool {
+  panels.any(panel => trial.items_on(panel).size > source.items_on(panel).size)
 }
 
 data Problems { clashes: List<Clash>, crowded: List<Int> }
@@ -140,13 +146,16 @@ proof fn improves_if_safe(
   coupon: Int,
 ) {
   require before.are_of(source) and after.are_of(trial)
-  claim after.improve_on(before, coupon) == is_safe(source, trial, coupon)
+  claim (after.improve_on(before, coupon) and not adds_to(after.crowded, source, trial))
+    == is_safe(source, trial, coupon)
 }
 
-// Whether the coupon is now harmless, with no new problem anywhere else.
+// Whether the coupon is now in no clash, with no new problem anywhere else.
 fn Problems.improve_on(self, before: Problems, coupon: Int) -> Bool {
   spec is_harmless = every clash in @clashes {
-    clash.coupon != coupon and before.has_clash(clash.coupon, clash.victim)
+    clash.coupon != coupon
+      and clash.victim != coupon
+      and before.has_clash(clash.coupon, clash.victim)
   }
 
   claim result == (is_harmless and every panel in @crowded { before.crowded.has(panel) })
@@ -154,7 +163,7 @@ fn Problems.improve_on(self, before: Problems, coupon: Int) -> Bool {
   for clash in @clashes {
     is_old =
       before.clashes.any(other => other.coupon == clash.coupon and other.victim == clash.victim)
-    if clash.coupon == coupon or not is_old { return false }
+    if clash.coupon == coupon or clash.victim == coupon or not is_old { return false }
   }
 
   @crowded.all(panel => before.crowded.has(panel))

@@ -28,3 +28,16 @@ test "invisible marks in pasted text are kept, and take no room" {
   expect Font.sans.width("\u{feff}cafe\u{301}", 1000) == Font.sans.width("cafe", 1000)
   expect Font.sans.wrap("a\r\nb", 40, 50) == ["a", "b"]
 }
+
+// Each line is drawn at its measured width, so one that's measured too wide is stretched.
+test "a family or a flag is as wide as any other emoji" {
+  expect Font.sans.width(each("👨‍👩‍👧‍👦", "🇮🇹", "👍🏽"), 1000) == Font.sans.width("🍕", 1000)
+}
+
+test "a French price is no wider for its unbreakable spaces" {
+  expect Font.sans.width("1\u{202f}200\u{a0}€", 1000) == Font.sans.width("1 200 €", 1000)
+}
+
+test "a Thai letter keeps its vowel and its tone mark" {
+  expect Font.sans.wrap("ที่นี่ดี", 1000, 2 * 556) == ["ที่นี่", "ดี"]
+}

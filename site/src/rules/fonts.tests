@@ -41,3 +41,40 @@ test "a French price is no wider for its unbreakable spaces" {
 test "a Thai letter keeps its vowel and its tone mark" {
   expect Font.sans.wrap("ที่นี่ดี", 1000, 2 * 556) == ["ที่นี่", "ดี"]
 }
+
+// What a reader sees as one letter or one space, beside a single character that's as wide.
+table Letter   | written: Str        | plain: Str {
+  latin        | "x"                 | "x"
+  accented     | "e\u{301}"          | "e"
+  hyphenable   | "r\u{ad}"           | "r"
+  joined       | "r\u{2060}"         | "r"
+  thai         | "ท\u{e35}\u{e48}"   | "ท"
+  hebrew       | "ש\u{5b8}\u{5c1}"   | "ש"
+  arabic       | "خ\u{64e}"          | "خ"
+  korean       | "\u{1112}\u{1161}"  | "하"
+  kana         | "か\u{3099}"        | "が"
+  family       | "👨‍👩‍👧‍👦"                | "🍕"
+  flag         | "🇮🇹"                | "🍕"
+  skin_tone    | "👍🏽"                | "🍕"
+  keycap       | "1\u{fe0f}\u{20e3}" | "🍕"
+  fixed_space  | "\u{a0}"            | "."
+  narrow_space | "\u{202f}"          | "."
+  fixed_hyphen | "\u{2011}"          | "-"
+}
+
+test "a word is measured and broken by the letters that a reader sees" (
+  font: Font,
+  letters: List<Letter>,
+  extra: u8,
+) {
+  (written, plain) = (letters.map(it => Text(it.written)), letters.map(it => Text(it.plain)))
+  expect font.width(written.join(""), 40) == font.width(plain.join(""), 40)
+
+  // The lines have the same letters as they would if each were a single character.
+  room = 50 + Int(extra)
+  var start = 0
+  expect font.wrap(written.join(""), 40, room) == font.wrap(plain.join(""), 40, room).map(line => {
+    start += line.char_count()
+    written[start - line.char_count()..start].join("")
+  })
+}

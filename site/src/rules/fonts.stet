@@ -41,20 +41,17 @@ const serif_italic_widths = [
 
 // An ASCII character that's about as wide as one that the tables don't have.
 table lookalike(character: Char) -> Char {
-  ' '..='~'                           => character
-  '‘' or '’' or '·' or 'ì'..='ï'      => ','
-  '“' or '”' or '•' or '°'            => 'r'
-  'À'..='Þ' or 'Α'..='Ω' or 'А'..='Я' => 'N'
-  '–' or '€' or '\u{a0}'..='\u{1fff}' => 'n'
-  else                                => 'W'
+  ' '..='~'                             => character
+  '\u{a0}' or '\u{2009}' or '\u{202f}'  => ' '
+  '\u{2010}' or '\u{2011}'              => '-'
+  '‘' or '’' or '·' or 'ì'..='ï' or 'ı' => ','
+  '“' or '”' or '•' or '°'              => 'r'
+  'À'..='Þ' or 'Α'..='Ω' or 'А'..='Я'   => 'N'
+  '–' or '€' or '\u{a1}'..='\u{1fff}'   => 'n'
+  else                                  => 'W'
 }
 
 fn Font.advance(self, character: Char) -> Int {
-  // Accents that combine with a letter take no room, and nor do the invisible marks in pasted text.
-  if character is '\u{300}'..='\u{36f}' | '\u{200b}'..='\u{200f}' | '\u{fe0f}' | '\u{feff}' {
-    return 0
-  }
-
   index = Int(lookalike(character)) - 32
   match self {
     :sans => sans_widths[index]
@@ -64,11 +61,37 @@ fn Font.advance(self, character: Char) -> Int {
   }
 }
 
-pub fn Font.width(self, text: Str, size: Int) -> Int {
-  var thousandths = 0
-  for character in text.chars { thousandths += @advance(character) }
-  (thousandths * size).ceil_div(1000)
+// A letter is what a reader sees as one, such as a character with its accents, or a flag.
+fn Font.letter_width(self, letter: Str) -> Int {
+  first = letter.chars.first() else panic("a letter has a character")
+  match unicode.display_width(letter) {
+    // A browser draws a box for a control character, but nothing for the marks in pasted text.
+    0 => if unicode.category(first) == :control { @advance('W') } else { 0 }
+    1 => if unicode.is_default_ignorable(first) { 0 } else { @advance(first) }
+    else => @advance('W')
+  }
 }
+
+// These are always letters by themselves, and cover most Latin, Greek and Cyrillic text.
+fn stands_alone(character: Char) -> Bool {
+  character is ' '..='\u{ac}' | '\u{ae}'..='\u{2ff}' | '\u{370}'..='\u{482}'
+    | '\u{2010}'..='\u{2027}'
+}
+
+fn Font.thousandths(self, text: Str) -> Int {
+  var total = 0
+
+  // Finding the letters is five times as slow, so it's left out where it isn't needed.
+  if text.chars.all(stands_alone) {
+    for character in text.chars { total += @advance(character) }
+  } else {
+    for letter in unicode.graphemes(text) { total += @letter_width(letter) }
+  }
+
+  total
+}
+
+pub fn Font.width(self, text: Str, size: Int) -> Int { (@thousandths(text) * size).ceil_div(1000) }
 
 const unspaced_scripts: List<unicode.Script> = [
   :han, :hiragana, :katakana, :thai, :lao, :khmer, :myanmar, :tibetan,
@@ -112,13 +135,16 @@ pub fn Font.wrap(self, text: Str, size: Int, room: Int, whole: [Str] = []) -> Li
 
 // Adds the pieces of a word that fill a whole line each, and returns what's left of it.
 fn Font.break_word(self, word: Str, size: Int, room: Int, edit lines: List<Text>) -> Text {
-  var piece = ""
-  for character in word.chars {
-    if not piece.is_empty() and @width("{piece}{character}", size) > room {
+  var piece = "", thousandths = 0
+  for letter in unicode.graphemes(word) {
+    width = @letter_width(letter)
+    thousandths += width
+    if not piece.is_empty() and thousandths * size > room * 1000 {
       lines.push(replace(edit piece, ""))
+      thousandths = width
     }
 
-    piece.push_char(character)
+    piece.add(letter)
   }
 
   piece

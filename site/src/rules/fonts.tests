@@ -78,3 +78,12 @@ test "a word is measured and broken by the letters that a reader sees" (
     written[start - line.char_count()..start].join("")
   })
 }
+
+test "the quick way to measure agrees with the full one, wherever it's used" (font: Font) {
+  for code in 0..0x3000 {
+    character = Char.of(code) else continue
+    if not stands_alone(character) { continue }
+    expect unicode.grapheme_count("a{character}{character}a") == 4
+    expect font.advance(character) == font.letter_width("{character}")
+  }
+}

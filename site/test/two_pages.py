@@ -171,7 +171,7 @@ class QuietHandler(http.server.SimpleHTTPRequestHandler):
         pass
 
 
-def main():
+def check_in_chromium(check):
     signal.signal(signal.SIGALRM, lambda *_: sys.exit("It took more than five minutes."))
     signal.alarm(300)
 
@@ -182,10 +182,10 @@ def main():
         browser = Chromium(profile)
         try:
             browser.visit(f"http://127.0.0.1:{server.server_port}/")
-            check_site(browser)
+            check(browser)
         finally:
             browser.close()
 
 
 if __name__ == "__main__":
-    main()
+    check_in_chromium(check_site)

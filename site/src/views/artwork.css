@@ -4,6 +4,9 @@ text { font-family: Helvetica, Arial, "Liberation Sans", sans-serif; font-weight
 .font-sans_bold, .font-serif_bold { font-weight: 700 }
 .font-serif_italic { font-style: italic }
 
+/* A line that begins in Hebrew or Arabic runs from right to left. */
+text { unicode-bidi: plaintext }
+
 .tone-ink { fill: var(--ink) }
 .tone-accent { fill: var(--accent-ink) }
 .tone-faint { fill: color-mix(in srgb, var(--accent-ink) 16%, var(--ground)) }

@@ -235,3 +235,13 @@ test "it repeats a warning of a crowded panel too" {
     == ["Panel 3 is so full that its type is hard to read. Move a block off it."]
   expect tab.is_visible("Print anyway")
 }
+
+test "the way that the printer flips is remembered" {
+  tab = open_tab("/")
+  tab.click("Print…")
+  tab.type("My printer flips the sheet on its", "Long edge")
+  tab.reload()
+  expect tab.attribute(css(".printout .inside > g"), "transform") == "rotate(180 1485 1050)"
+  tab.click("Print…")
+  expect tab.value("My printer flips the sheet on its") == "long_edge"
+}

@@ -1,5 +1,7 @@
 // The two pages that go to the printer, and the dialog that explains them.
 import icons { Icon }
+import json { Json }
+import storage
 import widgets/dialog
 import ../rules/folds { Side }
 import ../rules/instructions
@@ -15,7 +17,10 @@ table Flip   | label: Str {
   long_edge  | "Long edge"
 }
 
-var flip = Flip.short_edge
+Flip is Json
+
+// This belongs to the printer, so it isn't part of the flyer or its file.
+live flip = storage.slot("flip", Flip.short_edge)
 
 pub view PrintButton() {
   var is_open = false
@@ -63,7 +68,7 @@ view Advice() {
       <p>"Use {studio.sheet.paper.label} paper, on both sides, at 100% scale with no margins."</p>
       <label>
         "My printer flips the sheet on its"
-        <select value={edit @flip}>
+        <select value={@flip.value} on.change={@flip.set(value)}>
           for choice in Flip.all key choice { <option value={choice.name}>{choice.label}</option> }
         </select>
       </label>
@@ -89,7 +94,7 @@ view PrintedSide(side: Side) {
   size = studio.sheet.paper
 
   // A sheet that's flipped on its long edge comes back with its top at the bottom.
-  turn = if side == :inside and @flip == :long_edge { 180 } else { 0 }
+  turn = if side == :inside and @flip.value == :long_edge { 180 } else { 0 }
 
   <svg
     class={side.name}

@@ -28,6 +28,13 @@ test "the emptiest panel is a bare cover, or else the first that has the least" 
   expect emptiest_panel(:half, lay_out(lettered(:half, ["a", "bcd", "ef", "gh"]))) == 2
 }
 
+test "a panel doesn't count as emptier for having shrunk its type" {
+  var card = lettered(:half, ["a", "b".repeat(25), "", ""])
+  for panel in [2, 3] { card.append(Block(:note, body: "line\n".repeat(22)), panel) }
+  expect crowded_panels(lay_out(card)) == [1]
+  expect emptiest_panel(:half, lay_out(card)) == 2
+}
+
 fn expect_nothing_cut_off(card: Flyer) {
   for placed in lay_out(card) {
     expect placed.art.lines.all(line => placed.frame.contains(placed.area_of(line)))

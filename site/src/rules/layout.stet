@@ -209,6 +209,15 @@ pub fn crowded_panels(all: [Placed]) -> List<Int> {
 
 // The panel that has the least on it. The cover counts only while it's bare.
 pub fn emptiest_panel(fold: Fold, all: [Placed]) -> Int {
+  // Its type has shrunk only if every panel after the cover has shrunk at least as far.
+  claim every placed in all {
+    if placed.panel == result and placed.zoom < 100 {
+      every panel in cover + 1..fold.panel_count() {
+        any other in all { other.panel == panel and other.zoom <= placed.zoom }
+      }
+    }
+  }
+
   loads = List.filled_by(fold.panel_count(), panel => {
     (all.sum(placed => if placed.panel == panel { placed.art.height } else { 0 }), panel)
   })

@@ -218,11 +218,37 @@ pub fn emptiest_panel(fold: Fold, all: [Placed]) -> Int {
     }
   }
 
-  loads = List.filled_by(fold.panel_count(), panel => {
-    (all.sum(placed => if placed.panel == panel { placed.art.height } else { 0 }), panel)
-  })
+  if all.all(placed => placed.panel != cover) { return cover }
 
-  if loads[cover].0 == 0 { cover } else { loads[cover + 1..].sorted()[0].1 }
+  var emptiest = cover + 1
+  for panel in cover + 2..fold.panel_count() {
+    invariant cover < emptiest
+      and every earlier in cover + 1..panel { zoom_on(all, earlier) <= zoom_on(all, emptiest) }
+
+    (zoom, best_zoom) = (zoom_on(all, panel), zoom_on(all, emptiest))
+    if zoom > best_zoom
+        or (zoom == best_zoom and height_on(all, panel) < height_on(all, emptiest)) {
+      emptiest = panel
+    }
+  }
+
+  emptiest
+}
+
+fn zoom_on(all: [Placed], panel: Int) -> Int {
+  claim result <= 100 and every placed in all { placed.panel != panel or result <= placed.zoom }
+  claim result == 100 or any placed in all { placed.panel == panel and placed.zoom == result }
+
+  var zoom = 100
+  for placed in all {
+    if placed.panel == panel { zoom = min(zoom, placed.zoom) }
+  }
+
+  zoom
+}
+
+fn height_on(all: [Placed], panel: Int) -> Int {
+  all.sum(placed => if placed.panel == panel { placed.art.height } else { 0 })
 }
 
 // The drawings that were measured are the ones that are printed.

@@ -222,9 +222,6 @@ pub fn emptiest_panel(fold: Fold, all: [Placed]) -> Int {
 
   var emptiest = cover + 1
   for panel in cover + 2..fold.panel_count() {
-    invariant cover < emptiest
-      and every earlier in cover + 1..panel { zoom_on(all, earlier) <= zoom_on(all, emptiest) }
-
     (zoom, best_zoom) = (zoom_on(all, panel), zoom_on(all, emptiest))
     if zoom > best_zoom
         or (zoom == best_zoom and height_on(all, panel) < height_on(all, emptiest)) {

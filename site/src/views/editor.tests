@@ -1,4 +1,4 @@
-import test_tabs { css, open_tab, wait }
+import test_tabs { BrowserTab, css, open_tab, wait }
 import ../helpers { blocks_on }
 
 with test_tabs
@@ -51,4 +51,37 @@ test "Enter goes to a block's form, and Escape comes back" {
   expect tab.is_focused(css("#editor"))
   tab.press("escape")
   expect tab.is_focused("Edit Find us")
+}
+
+const prices = "Small $8.50, medium $11.50, large $14.50, family size at $119.50"
+
+fn alerts(tab: BrowserTab) -> List<Text> { tab.texts(css("#editor [role=alert]")) }
+
+fn left_out(limit: Str) -> Text {
+  "The end of what you entered was left out. The limit is {limit} characters."
+}
+
+fn open_offer() -> BrowserTab {
+  tab = open_tab("/")
+  tab.press_in("Edit Country loaf", "enter")
+  tab
+}
+
+test "a paste that loses its end says so, until the field is changed" {
+  tab = open_offer()
+  tab.type("Price", "")
+  tab.paste("Price", prices)
+  expect tab.value("Price") == "Small $8.50, medium $11.50, large $14.50, family size at $11"
+  expect alerts(tab) == [left_out("60")]
+  tab.press("backspace")
+  expect tab.value("Price") == prices[..59] and alerts(tab) == []
+}
+
+test "text that just fits brings no message, and one more key does" {
+  tab = open_offer()
+  tab.type("Price", "")
+  tab.paste("Price", prices[..60])
+  expect tab.value("Price") == prices[..60] and alerts(tab) == []
+  tab.press("9")
+  expect tab.value("Price") == prices[..60] and alerts(tab) == [left_out("60")]
 }

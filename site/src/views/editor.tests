@@ -85,3 +85,41 @@ test "text that just fits brings no message, and one more key does" {
   tab.press("9")
   expect tab.value("Price") == prices[..60] and alerts(tab) == [left_out("60")]
 }
+
+table Limited | label: Str    | limit: Int | written: Str {
+  title       | "Name"        | 80         | "80"
+  body        | "Description" | 1500       | "1,500"
+  detail      | "Price"       | 60         | "60"
+}
+
+type Few = Int where 0 <= it <= 4
+type Entry = key | paste(Few)
+type Entries = List<Entry> where it.size <= 4
+
+test "whatever is entered, anywhere in any field, is all kept or else brings the message" (
+  field: Limited,
+  spare: Few,
+  after_caret: Few,
+  entries: Entries,
+) {
+  set_time_limit(120s)
+  tail = "z".repeat(after_caret)
+  var head = "a".repeat(field.limit - spare - after_caret)
+  tab = open_offer()
+  tab.type(field.label, "")
+  tab.paste(field.label, head + tail)
+  for _ in 0..after_caret { tab.press("left") }
+
+  for entry in entries {
+    entered = match entry {
+      :key => "k"
+      :paste(extra) => "12345"[..extra + 1]
+    }
+
+    if entry == :key { tab.press(entered) } else { tab.paste(field.label, entered) }
+    kept = entered.first_bytes(field.limit - head.size - tail.size)
+    head.add(kept)
+    expect tab.value(field.label) == head + tail
+    expect alerts(tab) == if kept == entered { [] } else { [left_out(field.written)] }
+  }
+}

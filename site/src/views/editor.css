@@ -1,5 +1,4 @@
 section { --gap: 0.7rem; outline: none }
-textarea { max-height: 9rem }
 
 .motifs { display: grid; grid-template-columns: repeat(4, 1fr); gap: 0.4rem }
 .motifs button { height: 2.75rem }

@@ -3,8 +3,10 @@ import icons { Icon }
 import ../opening
 import ../rules/blocks { Kind, Motif }
 import ../rules/flyer { Item }
+import ../rules/limits
 import ../studio
 import ./artwork { drawing_of }
+import ./text_field { TextField }
 
 // Selects a block and moves the focus to its form, for someone who is using the keys.
 pub fn open(id: Int) {
@@ -69,34 +71,36 @@ table labels_for(kind: Kind) -> (Str, Str, Str?) {
 view Words(item: Item) {
   (title, body, detail) = labels_for(item.block.kind)
 
-  <label class="inline">
-    {title}
-    <input
-      maxlength="80"
-      value={item.block.title}
-      on.input={studio.rewrite(item.id, it => it.title = value, is_typed: true)}
-    />
-  </label>
-  <label>
-    {body}
-    <textarea
-      maxlength="1500"
-      value={item.block.body}
-      on.input={studio.rewrite(item.id, it => it.body = value, is_typed: true)}
-    ></textarea>
-    if item.block.kind == :hours {
-      <small>"Write each on its own line, as in Sunday: 9–2."</small>
+  <TextField
+    name="title"
+    label={title}
+    text={item.block.title}
+    limit={limits.title}
+    on.enter={studio.rewrite(item.id, it => it.title = value, is_typed: true)}
+  />
+  <TextField
+    name="body"
+    label={body}
+    text={item.block.body}
+    limit={limits.body}
+    has_lines={true}
+    hint={
+      if item.block.kind == :hours {
+        "Write each on its own line, as in Sunday: 9–2."
+      } else {
+        none
+      }
     }
-  </label>
+    on.enter={studio.rewrite(item.id, it => it.body = value, is_typed: true)}
+  />
   if detail is some(name) {
-    <label class="inline">
-      {name}
-      <input
-        maxlength="60"
-        value={item.block.detail}
-        on.input={studio.rewrite(item.id, it => it.detail = value, is_typed: true)}
-      />
-    </label>
+    <TextField
+      name="detail"
+      label={name}
+      text={item.block.detail}
+      limit={limits.detail}
+      on.enter={studio.rewrite(item.id, it => it.detail = value, is_typed: true)}
+    />
   }
   <label>
     <input

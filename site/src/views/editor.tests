@@ -55,7 +55,7 @@ test "Enter goes to a block's form, and Escape comes back" {
 
 const prices = "Small $8.50, medium $11.50, large $14.50, family size at $119.50"
 
-fn alerts(tab: BrowserTab) -> List<Text> { tab.texts(css("#editor [role=alert]")) }
+fn alerts(tab: BrowserTab) -> List<Text> { tab.texts(css("#editor [role=alert] p")) }
 
 fn left_out(limit: Str) -> Text {
   "The end of what you entered was left out. The limit is {limit} characters."
@@ -63,6 +63,7 @@ fn left_out(limit: Str) -> Text {
 
 fn open_offer() -> BrowserTab {
   tab = open_tab("/")
+  tab.set_frame_rate(4)
   tab.press_in("Edit Country loaf", "enter")
   tab
 }
@@ -92,34 +93,61 @@ table Limited | label: Str    | limit: Int | written: Str {
   detail      | "Price"       | 60         | "60"
 }
 
-type Few = Int where 0 <= it <= 4
-type Entry = key | paste(Few)
-type Entries = List<Entry> where it.size <= 4
-
-test "whatever is entered, anywhere in any field, is all kept or else brings the message" (
-  field: Limited,
-  spare: Few,
-  after_caret: Few,
-  entries: Entries,
-) {
+test "whatever is entered, anywhere in any field, is all kept or else brings the message" {
   set_time_limit(120s)
-  tail = "z".repeat(after_caret)
-  var head = "a".repeat(field.limit - spare - after_caret)
+  field = each(Limited.title, Limited.body, Limited.detail)
   tab = open_offer()
-  tab.type(field.label, "")
-  tab.paste(field.label, head + tail)
-  for _ in 0..after_caret { tab.press("left") }
+  for spare in 0..=3 {
+    for tail in ["", "zz"] {
+      for entries in [["k", "123"], ["123", "k"]] {
+        var head = "a".repeat(field.limit - spare - tail.size)
+        tab.type(field.label, "")
+        tab.paste(field.label, head + tail)
+        for _ in 0..tail.size { tab.press("left") }
 
-  for entry in entries {
-    entered = match entry {
-      :key => "k"
-      :paste(extra) => "12345"[..extra + 1]
+        for entered in entries {
+          if entered == "k" { tab.press(entered) } else { tab.paste(field.label, entered) }
+          kept = entered.first_bytes(field.limit - head.size - tail.size)
+          head.add(kept)
+          expect tab.value(field.label) == head + tail
+          expect alerts(tab) == if kept == entered { [] } else { [left_out(field.written)] }
+        }
+      }
     }
-
-    if entry == :key { tab.press(entered) } else { tab.paste(field.label, entered) }
-    kept = entered.first_bytes(field.limit - head.size - tail.size)
-    head.add(kept)
-    expect tab.value(field.label) == head + tail
-    expect alerts(tab) == if kept == entered { [] } else { [left_out(field.written)] }
   }
+}
+
+test "the message belongs to its field, and stays until the form is closed" {
+  tab = open_offer()
+  tab.paste("Price", prices)
+  tab.fire_event("Price", "compositionend")
+  tab.type("Name", "Rye")
+  wait(1m)
+  about_price = tab.attribute("Price", "aria-describedby") else ""
+  expect tab.texts(css("#{about_price}[role=alert]")) == [left_out("60")]
+  tab.click("Done")
+  tab.press_in("Edit Rye", "enter")
+  expect alerts(tab) == []
+}
+
+test "a new line counts as a character" {
+  tab = open_offer()
+  tab.type("Description", "")
+  tab.paste("Description", "a".repeat(1499))
+  tab.press("enter")
+  expect alerts(tab) == []
+  tab.press("enter")
+  expect tab.value("Description").size == 1500 and alerts(tab) == [left_out("1,500")]
+}
+
+test "Ctrl+Z in the field takes back a paste that was cut" {
+  tab = open_offer()
+  label = each("Price", "Description")
+  _ = tab.bounding_box(label)  // This moves the test to Chromium, whose own undo is at stake.
+  tab.type(label, "$7")
+  tab.press("ctrl+a")
+  tab.paste(label, prices.repeat(30))
+  expect alerts(tab).size == 1
+  tab.press("ctrl+z")
+  expect tab.value(label) == "$7" and alerts(tab) == []
 }

@@ -115,6 +115,17 @@ test "but a price in yen is a word, and so is one in Korean" {
   expect texts(alone(Block(:offer, detail: price), a4_gate, 2)) == [price]
 }
 
+test "a time, a phone number or a price in a Japanese sentence is whole, at full size" {
+  a4_roll = Sheet { fold: :roll }
+  (kind, flat, number, first, second) = each(
+    (Kind.note, a4_roll, 5, "ランチの営業時間は毎日", "11:30〜14:00です"),
+    (Kind.contact, a4_roll, 6, "ご予約はお電話でどうぞ", "03-1234-5678まで"),
+    (Kind.note, letter_gate, 2, "本日のおすすめ商品は", "1,299円です"),
+  )
+  placed = alone(Block(kind, body: first + second), flat, number)
+  expect texts(placed) == [first, second] and sizes(placed) == [50, 50]
+}
+
 test "a full panel whose smaller type leaves every word whole is shrunk evenly" {
   // 33 lines fit at size 49, but there the address would take two.
   body = "x\n".repeat(32) + "orders@cornerdeli.example"

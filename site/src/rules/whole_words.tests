@@ -175,14 +175,31 @@ fn printed_fields(block: Block, headings: Font) -> List<(Text, Font)> {
   }
 }
 
+// What stands around the words of a generated block.
+table Writing | filler: Str {
+  spaced      | " "
+  japanese    | "」です、コーヒー「"
+  thai        | "ราคา"
+}
+
+fn words_of(text: Str) -> List<Text> {
+  var spaced = Text(text)
+  for writing in Writing.all {
+    for letter in writing.filler.chars { spaced = spaced.replace("{letter}", " ") }
+  }
+
+  spaced.words().list().map(word => Text(word))
+}
+
 fn expect_whole_words(placed: Placed, headings: Font) {
   printed = texts(placed).join(" ")
+  printed_words = words_of(printed)
   var letters = 0
   for (field, font) in printed_fields(placed.block, headings) {
-    for word in field.words() {
-      letters += word.size
+    letters += field.replace(" ", "").replace("\n", "").size
+    for word in words_of(field) {
       if font.width(word, just_over_7_points) <= placed.frame.width {
-        expect printed.words().list().has(word)
+        expect printed_words.has(word)
       }
     }
   }
@@ -239,27 +256,29 @@ table Spelling | letters: Str {
 type Length = Int where 0 <= it <= 70
 type Words = List<(Spelling, Length)> where it.size <= 4
 type Rows = List<(Words, Words)> where it.size <= 4
-data Draft { kind: Kind, title: Words, rows: Rows, detail: Words }
+data Draft { kind: Kind, writing: Writing, title: Words, rows: Rows, detail: Words }
 type Drafts = List<Draft> where it.size <= 8
 
 // Each word begins with a mark of its own, so that a whole one can't stand in for a chopped one.
-fn spell(words: Words, mark: Str) -> Text {
-  List
-    .filled_by(words.size, at => {
-      (spelling, length) = words[at]
-      "{mark}{at}{spelling.letters.repeat(length).first_bytes(length)}"
-    })
-    .join(" ")
+// Where there are no spaces, a word has to end in a digit or a letter.
+fn Draft.spell(self, words: Words, mark: Str) -> Text {
+  spelled = List.filled_by(words.size, at => {
+    (spelling, length) = words[at]
+    "{mark}{at}{spelling.letters.repeat(length).first_bytes(length)}"
+  })
+
+  if @writing == :spaced { return spelled.join(" ") }
+  spelled.map(word => "{word}0{@writing.filler}").join("")
 }
 
 fn Draft.block(self) -> Block {
   var body = ""
   for at, (left, right) in @rows {
-    (days, times) = (spell(left, "l{at}"), spell(right, "r{at}"))
+    (days, times) = (@spell(left, "l{at}"), @spell(right, "r{at}"))
     body.add(if right.is_empty() { "{days}\n" } else { "{days}: {times}\n" })
   }
 
-  Block(@kind, spell(@title, "t"), body: body, detail: spell(@detail, "d"))
+  Block(@kind, @spell(@title, "t"), body: body, detail: @spell(@detail, "d"))
 }
 
 test "any words on any panel are whole if they could be" (
@@ -275,6 +294,8 @@ test "any words on any panel are whole if they could be" (
 }
 
 test "so is the longest word that fits at 7 points, in every field and on every sheet" {
+  set_time_limit(120s)
+  around = each("", "です")
   for flat in sheet.all {
     for number in 1..=3 {
       for font in Font.all {
@@ -284,12 +305,13 @@ test "so is the longest word that fits at 7 points, in every field and on every 
           while font.width(word + letter, just_over_7_points) <= room { word.add(letter) }
         }
 
+        text = "{around}{word}{around}"
         for kind in Kind.all {
           contents = [
-            Block(kind, word, body: "b", detail: "c"),
-            Block(kind, "a", body: "{word} : b", detail: "c"),
-            Block(kind, "a", body: "b: {word}", detail: "c"),
-            Block(kind, "a", body: "b", detail: word),
+            Block(kind, text, body: "b", detail: "c"),
+            Block(kind, "a", body: "{text} : b", detail: "c"),
+            Block(kind, "a", body: "b: {text}", detail: "c"),
+            Block(kind, "a", body: "b", detail: text),
           ]
           expect_well_set(flyer_with(contents, flat, number))
         }

@@ -97,16 +97,71 @@ const unspaced_scripts: List<unicode.Script> = [
   :han, :hiragana, :katakana, :thai, :lao, :khmer, :myanmar, :tibetan,
 ]
 
-// Whether this is writing that has no spaces between its words, and so may wrap at any letter. One
-// such letter alone is taken for a unit, as in "1,299円".
-pub fn is_unspaced(text: Str) -> Bool {
+// Whether this is writing that has no spaces between its words. One such letter alone is taken for
+// a unit, as in "1,299円".
+fn is_unspaced(text: Str) -> Bool {
   var letters = 0
   for character in text.chars {
-    if unspaced_scripts.has(unicode.script(character)) { letters += 1 }
+    if not unspaced_scripts.has(unicode.script(character)) { continue }
+    if unicode.mark_category(character) is none { letters += 1 }
+    if letters > 1 { return true }
   }
 
-  letters > 1
+  false
 }
+
+// What a character is to the unspaced writing that it's in.
+type Role = own | digit_or_latin | currency | other
+
+fn role_of(character: Char) -> Role {
+  // Most of Japanese and Chinese is here, and needn't be looked up.
+  if character is 'ぁ'..='ゖ' | 'ァ'..='ヺ' | '\u{4e00}'..='\u{9fff}' { return :own }
+
+  script = unicode.script(character)
+  match unicode.category(character) {
+    :decimal_number => :digit_or_latin
+    :currency_symbol => :currency
+    _ if script == :latin => :digit_or_latin
+    :other_letter | :modifier_letter | :letter_number if unspaced_scripts.has(script) => :own
+    else => :other
+  }
+}
+
+// This mark turns a digit into an emoji.
+const keycap = "\u{20e3}"
+
+data Span { start: Int, end: Int }
+
+// Where the words are in a run, which is what stands between spaces. That's usually one word. In
+// unspaced writing, each stretch that has none of its own letters may hold one, from its first
+// digit, Latin letter or currency sign to its last digit or Latin letter.
+fn word_spans(run: Str) -> List<Span> {
+  if not is_unspaced(run) { return [Span { start: 0, end: run.size }] }
+
+  var spans = List<Span>(), start: Int? = none
+  for (at, character) in unicode.char_indices(run) {
+    match role_of(character) {
+      :own => start = none
+      :currency => start = start else unicode.grapheme_start(run, at)
+      :digit_or_latin => {
+        from = unicode.grapheme_start(run, at)
+        letter = unicode.first_graphemes(run[from..], 1)
+        if letter.ends_with(keycap) { continue }
+
+        // The stretch's word so far gives way to this longer one.
+        span = Span { start: start else from, end: from + letter.size }
+        if spans.last()?.start == span.start { _ = spans.pop() }
+        spans.push(span)
+        start = span.start
+      }
+      :other => {}
+    }
+  }
+
+  spans
+}
+
+pub fn words_in(run: Str) -> List<Str> { word_spans(run).map(span => run[span.start..span.end]) }
 
 // Breaks text into lines that fit in `room`. It keeps the writer's own line breaks. A word that's
 // too wide is broken, unless it's listed in `whole`, and then it gets a line to itself.
@@ -116,15 +171,15 @@ pub fn Font.wrap(self, text: Str, size: Int, room: Int, whole: [Str] = []) -> Li
   var lines = List<Text>()
   for paragraph in text.trim().split('\n') {
     var line = ""
-    for word in paragraph.words() {
-      longer = if line.is_empty() { Text(word) } else { "{line} {word}" }
+    for run in paragraph.words() {
+      longer = if line.is_empty() { Text(run) } else { "{line} {run}" }
       if @width(longer, size) <= room {
         line = longer
         continue
       }
 
       if not line.is_empty() { lines.push(line) }
-      line = if whole.has(word) { word } else { @break_word(word, size, room, edit lines) }
+      line = @break_run(run, size, room, whole, edit lines)
     }
 
     lines.push(line)
@@ -133,18 +188,41 @@ pub fn Font.wrap(self, text: Str, size: Int, room: Int, whole: [Str] = []) -> Li
   lines
 }
 
-// Adds the pieces of a word that fill a whole line each, and returns what's left of it.
-fn Font.break_word(self, word: Str, size: Int, room: Int, edit lines: List<Text>) -> Text {
-  var piece = "", thousandths = 0
-  for letter in unicode.graphemes(word) {
-    width = @letter_width(letter)
+// Adds the pieces of a run that fill a line each, and returns what's left of it. A line may end
+// after any letter, except inside a word that fits on one or is listed in `whole`.
+fn Font.break_run(
+  self,
+  run: Str,
+  size: Int,
+  room: Int,
+  whole: [Str],
+  edit lines: List<Text>,
+) -> Text {
+  unbroken = word_spans(run).filter(span => {
+    word = run[span.start..span.end]
+    whole.has(word) or @width(word, size) <= room
+  })
+
+  var piece = "", thousandths = 0, end = 0, next = 0
+  for letter in unicode.graphemes(run) {
+    end += letter.size
+    var part = letter, width = @letter_width(letter)
+
+    // Such a word is placed all at once, when its last letter comes.
+    if unbroken.get(next) is some(span) and end > span.start {
+      if end < span.end { continue }
+      next += 1
+      part = run[span.start..end]
+      width = @thousandths(part)
+    }
+
     thousandths += width
     if not piece.is_empty() and thousandths * size > room * 1000 {
       lines.push(replace(edit piece, ""))
       thousandths = width
     }
 
-    piece.add(letter)
+    piece.add(part)
   }
 
   piece

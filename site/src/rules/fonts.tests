@@ -87,3 +87,30 @@ test "the quick way to measure agrees with the full one, wherever it's used" (fo
     expect font.advance(character) == font.letter_width("{character}")
   }
 }
+
+test "unspaced writing has words in it, such as times, prices and addresses" {
+  expect words_in("営業は（11:30〜14:00）です。") == ["11:30〜14:00"]
+  expect words_in("ケーキ、¥1,299！コーヒー300円") == ["¥1,299", "300"]
+  expect words_in("電話０３－１２３４まで") == ["０３－１２３４"]
+  expect words_in("詳しくはhttps://a.example/cafe\u{301}/へ") == ["https://a.example/cafe\u{301}"]
+  expect words_in("ราคา฿๑,๒๙๙เท่านั้น") == ["฿๑,๒๙๙"]
+  expect words_in("1\u{fe0f}\u{20e3}毎朝、$や€で…") == []
+}
+
+test "anything else between spaces is one word" {
+  run = each("(11:30)", "1,299円", "ที่5", "백이십구만구천원")
+  expect words_in(run) == [run]
+}
+
+test "the letters around such a word wrap as they come" {
+  room = Font.sans.width("あい123", 40)
+  expect Font.sans.wrap("あい123円です", 40, room) == ["あい123", "円です"]
+  expect Font.sans.wrap("あいう123円です", 40, room) == ["あいう", "123円で", "す"]
+  expect Font.sans.wrap("あ1234567です", 40, room, whole: ["1234567"]) == ["あ", "1234567", "です"]
+  expect Font.sans.wrap("あ1234567です", 40, room) == ["あ1234", "567です"]
+}
+
+test "wrapping unspaced writing loses no letter, whatever is in it" (text: Text, extra: u8) {
+  run = "です{text.words().list().join("の")}"
+  expect Font.sans.wrap(run, 40, 50 + Int(extra)).join("") == run
+}

@@ -88,7 +88,7 @@ fn Pen.area_for(self, width: Int, height: Int, align: Align) -> Area {
 }
 
 fn Pen.must_be_whole(self, word: Str, font: Font) -> Bool {
-  font.width(word, readable_size) <= @block_width and not fonts.is_unspaced(word)
+  font.width(word, readable_size) <= @block_width
 }
 
 // The largest size, up to `wanted`, at which a line fits. One that's too wide even at the smallest
@@ -106,11 +106,14 @@ pub fn Pen.write(edit self, text: Str, style: Style, space: Int = 0) -> ignorabl
 
   wanted = @scaled(style.size)
   var whole = List<Str>()
-  for word in text.words() {
-    if style.font.width(word, wanted) <= @width() { continue }
+  for run in text.words() {
+    if style.font.width(run, wanted) <= @width() { continue }
     @is_cramped = true
-    if not @must_be_whole(word, style.font) { continue }
-    if @makes_room { whole.push(word) } else { @art.is_chopped = true }
+    for word in fonts.words_in(run) {
+      if style.font.width(word, wanted) <= @width() { continue }
+      if not @must_be_whole(word, style.font) { continue }
+      if @makes_room { whole.push(word) } else { @art.is_chopped = true }
+    }
   }
 
   var widest = 0
@@ -152,9 +155,11 @@ pub fn Pen.rule(edit self, width: Int, thickness: Int, tone: Tone, align: Align)
 fn Pen.padding_around(self, text: Str, style: Style) -> Int {
   size = min(@scaled(style.size), smallest_size)
   var padding = @scaled(tag_padding)
-  for word in text.words() {
-    if @makes_room and @must_be_whole(word, style.font) {
-      padding = min(padding, (@block_width - style.font.width(word, size)) / 4)
+  for run in text.words() {
+    for word in fonts.words_in(run) {
+      if @makes_room and @must_be_whole(word, style.font) {
+        padding = min(padding, (@block_width - style.font.width(word, size)) / 4)
+      }
     }
   }
 

@@ -101,6 +101,28 @@ test "a panel that's too full is reported, and still shows its last line" {
   expect tab.is_visible("1 warning")
 }
 
+const address = "https://www.cornerdeli.example/order/christmas-hampers"
+
+test "a broken word is reported, here and in the print dialog, until a wider panel mends it" {
+  var card = Flyer(:gate)
+  card.append(Block(:contact, "Order online", body: address), 7)
+  tab = open_tab("/")
+  tab.store(:local, "flyer", json.encode(card))
+  expect tab.texts(css("[data-paper='8'] .block text"))
+    == ["Order online", "https://www.cornerdeli.ex", "ample/order/christmas-ha", "mpers"]
+
+  warning = "“Order online” on panel 8 has a word that's too long for one line, so it's broken: "
+    + "“https://www.cornerdeli.…”. Shorten it, or try a fold with wider panels."
+  expect tab.texts(css(".broken p")) == [warning] and tab.is_visible("1 warning")
+  tab.click("Print…")
+  expect tab.texts(css(".reminders li")) == [warning] and tab.is_enabled("Print anyway")
+  tab.click("Cancel")
+
+  tab.click("Roll fold")
+  expect tab.texts(css("[data-paper='6'] .block text")) == ["Order online", address]
+  expect tab.count(css(".broken")) == 0 and not tab.is_visible("1 warning")
+}
+
 test "a coupon with no safe place stays put, and the page says so" {
   var card = Flyer(:half)
   for panel in [0, 2, 3] {

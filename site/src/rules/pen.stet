@@ -13,12 +13,13 @@ pub data Line { text: Text, area: Area, font: Font, size: Int, tone: Tone }
 pub data Bar { area: Area, tone: Tone }
 
 // Its areas are measured from the block's own top left corner. `is_chopped` says that a word was
-// broken although there's room for it in the block.
+// broken although there's room for it in the block. `broken_word` is the first that had to be.
 pub type Art {
   pub readonly height: Int = 0,
   pub readonly lines: List<Line> = [],
   pub readonly bars: List<Bar> = [],
   pub readonly is_chopped: Bool = false,
+  pub readonly broken_word: Text? = none,
 }
   // Its height takes in all of its lines.
   claim every line in @lines {

@@ -108,6 +108,7 @@ test "Japanese wraps at any letter, and neither shrinks nor moves" {
   expect texts(note) == ["毎朝焼きたてのパンをご", "用意しております"]
   hours = alone(Block(:hours, body: "月曜日から金曜日: 午前九時から午後五時"), a4_gate, 2)
   expect texts(hours) == ["月曜日か", "ら金曜日", "午前九時から午", "後五時"]
+  expect note.art.broken_word is none and hours.art.broken_word is none
 }
 
 test "but a price in yen is a word, and so is one in Korean" {
@@ -155,12 +156,13 @@ test "a coupon takes just the days and times that are behind it, or within 2 mm"
 const just_over_7_points = 25
 const just_under_7_points = 24
 
-// The fields that a block prints, each with its font.
+// The fields that a block prints, in reading order, each with its font.
 fn printed_fields(block: Block, headings: Font) -> List<(Text, Font)> {
   title = (block.title, headings)
   match block.kind {
-    :headline => [title, (block.body, :serif_italic), (block.detail, :sans_bold)]
-    :offer | :coupon => [title, (block.body, :sans), (block.detail, :sans_bold)]
+    :headline => [(block.detail, :sans_bold), title, (block.body, :serif_italic)]
+    :offer => [title, (block.detail, :sans_bold), (block.body, :sans)]
+    :coupon => [title, (block.body, :sans), (block.detail, :sans_bold)]
     :contact | :note => [title, (block.body, :sans)]
     :picture => []
     :hours => {
@@ -194,17 +196,20 @@ fn words_of(text: Str) -> List<Text> {
 fn expect_whole_words(placed: Placed, headings: Font) {
   printed = texts(placed).join(" ")
   printed_words = words_of(printed)
-  var letters = 0
+  var letters = 0, broken = List<Text>()
   for (field, font) in printed_fields(placed.block, headings) {
     letters += field.replace(" ", "").replace("\n", "").size
     for word in words_of(field) {
       if font.width(word, just_over_7_points) <= placed.frame.width {
         expect printed_words.has(word)
       }
+
+      if not printed_words.has(word) { broken.push(word) }
     }
   }
 
   expect printed.replace(" ", "").size == letters
+  expect placed.art.broken_word == broken.first()
 }
 
 fn expect_tidy(placed: Placed) {
@@ -281,7 +286,7 @@ fn Draft.block(self) -> Block {
   Block(@kind, @spell(@title, "t"), body: body, detail: @spell(@detail, "d"))
 }
 
-test "any words on any panel are whole if they could be" (
+test "any words on any panel are whole if they could be, and reported if they aren't" (
   flat: Sheet,
   theme: Theme,
   panel: u8,

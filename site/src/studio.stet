@@ -33,6 +33,7 @@ pub live theme = @draft.theme
 pub live placed = layout.lay_out(@draft)
 pub live clashes = cutting.clashes(@sheet, @placed)
 pub live crowded = layout.crowded_panels(@placed)
+pub live broken_words = layout.broken_words(@placed)
 
 var selected_id: Int? = none
 pub live selected = @draft.items.first_where(item => item.id == @selected_id)

@@ -207,6 +207,16 @@ pub fn crowded_panels(all: [Placed]) -> List<Int> {
   panels
 }
 
+// The first word of a block that's too long to print on one line.
+pub data BrokenWord { key id: Int, panel: Int, block: Block, word: Text }
+
+pub fn broken_words(all: [Placed]) -> List<BrokenWord> {
+  all.filter_map(placed => {
+    word = try placed.art.broken_word
+    BrokenWord { id: placed.id, panel: placed.panel, block: placed.block, word }
+  })
+}
+
 // The panel that has the least on it. The cover counts only while it's bare.
 pub fn emptiest_panel(fold: Fold, all: [Placed]) -> Int {
   // Its type has shrunk only if every panel after the cover has shrunk at least as far.

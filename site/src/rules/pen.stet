@@ -112,8 +112,13 @@ pub fn Pen.write(edit self, text: Str, style: Style, space: Int = 0) -> ignorabl
     @is_cramped = true
     for word in fonts.words_in(run) {
       if style.font.width(word, wanted) <= @width() { continue }
-      if not @must_be_whole(word, style.font) { continue }
-      if @makes_room { whole.push(word) } else { @art.is_chopped = true }
+      if not @must_be_whole(word, style.font) {
+        if @art.broken_word is none { @art.broken_word = word }
+      } else if @makes_room {
+        whole.push(word)
+      } else {
+        @art.is_chopped = true
+      }
     }
   }
 
@@ -228,5 +233,6 @@ fn Pen.keep(edit self, other: Pen) {
   @art.lines.extend(other.art.lines)
   @art.bars.extend(other.art.bars)
   if other.art.is_chopped { @art.is_chopped = true }
+  if @art.broken_word is none { @art.broken_word = other.art.broken_word }
   if other.is_cramped { @is_cramped = true }
 }

@@ -58,6 +58,7 @@ view Reminders() {
   <ul class="reminders">
     for at, clash in studio.clashes key at { <li>{warnings.describe_clash(clash)}</li> }
     for panel in studio.crowded { <li>{warnings.describe_crowding(panel)}</li> }
+    for broken in studio.broken_words { <li>{warnings.describe_break(broken)}</li> }
   </ul>
 }
 

@@ -1,13 +1,16 @@
-// What's wrong with the flyer: coupons that cut through essential text, and panels that are too
-// full.
+// What's wrong with the flyer: coupons that cut through essential text, panels that are too
+// full, and words that are broken.
 import icons { Icon }
+import unicode
 import widgets/toasts
 import ../rules/cutting { Clash }
+import ../rules/layout { BrokenWord }
 import ../studio
 
 const quoted_lines = 3
+const quoted_letters = 24
 
-pub live count = studio.clashes.size + studio.crowded.size
+pub live count = studio.clashes.size + studio.crowded.size + studio.broken_words.size
 
 // This is for the top of the page, since the warnings themselves may be scrolled out of sight.
 pub view WarningCount() {
@@ -43,6 +46,11 @@ pub view Warnings() {
         <Icon name={icons.triangle_alert}/><p>{describe_crowding(panel)}</p>
       </div>
     }
+    for broken in studio.broken_words {
+      <div class="finding broken">
+        <Icon name={icons.triangle_alert}/><p>{describe_break(broken)}</p>
+      </div>
+    }
     if studio.clashes.is_empty() {
       <div class="finding clear">
         <Icon name={icons.circle_check}/><p>"No coupon cuts through essential text."</p>
@@ -72,4 +80,10 @@ pub fn describe_clash(clash: Clash) -> Text {
 
 pub fn describe_crowding(panel: Int) -> Text {
   "Panel {panel + 1} is so full that its type is hard to read. Move a block off it."
+}
+
+pub fn describe_break(broken: BrokenWord) -> Text {
+  quote = unicode.truncate(broken.word, quoted_letters)
+  "“{broken.block.name()}” on panel {broken.panel + 1} has a word that's too long for one line, "
+    + "so it's broken: “{quote}”. Shorten it, or try a fold with wider panels."
 }

@@ -123,6 +123,31 @@ test "a broken word is reported, here and in the print dialog, until a wider pan
   expect tab.count(css(".broken")) == 0 and not tab.is_visible("1 warning")
 }
 
+test "each block with broken words has one warning, about its first" {
+  var card = Flyer(:gate)
+  card.append(Block(:note, body: "See {"W".repeat(40)} or {address}"), 1)
+  card.append(Block(:note, "ご注文", body: "詳しくは{address}へどうぞ"), 1)
+  card.append(Block(:note, body: "毎朝焼きたてのパンをご用意しております"), 2)
+  tab = open_tab("/")
+  tab.store(:local, "flyer", json.encode(card))
+  [first, second] = tab.texts(css(".broken p")) else panic("there should be two warnings")
+  expect first.starts_with("“Note” on panel 2") and first.contains("“{"W".repeat(23)}…”")
+  expect second.starts_with("“ご注文” on panel 2") and second.contains("“https://www.")
+  expect tab.is_visible("2 warnings")
+}
+
+test "Move the coupon may choose a panel where the coupon's code is broken" {
+  // At 7 points the code is 567 wide. A center panel has room for 583, and a door for 562.
+  var card = Flyer(:gate)
+  card.append(Block(:coupon, "Free tea", detail: "W".repeat(24)), 4)
+  card.append(Block(:contact, body: "line\n".repeat(30)), 0)
+  tab = open_tab("/")
+  tab.store(:local, "flyer", json.encode(card))
+  expect tab.count(css(".cut")) == 1 and tab.count(css(".broken")) == 0
+  tab.click("Move the coupon")
+  expect tab.count(css(".cut")) == 0 and tab.count(css(".broken")) == 1
+}
+
 test "a coupon with no safe place stays put, and the page says so" {
   var card = Flyer(:half)
   for panel in [0, 2, 3] {

@@ -140,6 +140,14 @@ test "a panel that's too full of long words shrinks, warns, and keeps them whole
   expect_well_set(card)
 }
 
+test "a panel warns when an offer's long name has shrunk below 6.8 points" {
+  offer = Block(:offer, "Schwarzwaldkirschtortenspezialität", detail: "£1,299.99")
+  note = Block(:note, body: "Line\n".repeat(each(50, 49)))
+  all = layout.lay_out(flyer_with([offer, note], letter_gate, 2))
+  expect all[0].art.lines[0].size < just_under_7_points
+  expect layout.crowded_panels(all) == [1]
+}
+
 test "a coupon takes just the days and times that are behind it, or within 2 mm" {
   week = "Monday–Tuesday: 9:00–17:30\nWednesday: 10:00am–5:30pm\nThursday: 10:00am–8:30pm\nFriday–Saturday: 9:00–19:30"
   var card = flyer_with([Block(:hours, body: week)], letter_gate, 8)

@@ -199,6 +199,12 @@ pub spec fn is_crowded(all: [Placed], panel: Int) -> Bool {
 pub fn crowded_panels(all: [Placed]) -> List<Int> {
   claim every panel: Int { result.has(panel) == is_crowded(all, panel) }
 
+  // On any other panel every line is at least 6.8 points. An inch is 72 points, or 254 of our
+  // units.
+  claim every placed in all {
+    result.has(placed.panel) or every line in placed.art.lines { line.size * 720 >= 68 * 254 }
+  }
+
   var panels = List<Int>()
   for placed in all {
     if placed.zoom < readable_zoom and not panels.has(placed.panel) { panels.push(placed.panel) }

@@ -237,22 +237,13 @@ fn expect_tidy(placed: Placed) {
   }
 }
 
-// An offer's name may be half of its usual 72, which is a little under 7 points on a panel that's
-// just short of a warning.
-fn expect_readable(placed: Placed, headings: Font) {
-  for line in placed.art.lines {
-    is_name = placed.block.kind == :offer and line.font == headings and line.tone == :ink
-    expect line.size >= just_under_7_points or (is_name and line.size >= 36 * placed.zoom / 100)
-  }
-}
-
 fn expect_well_set(card: Flyer) {
   all = layout.lay_out(card)
   for placed in all {
     expect_whole_words(placed, card.theme.headings)
     expect_tidy(placed)
     if not layout.crowded_panels(all).has(placed.panel) {
-      expect_readable(placed, card.theme.headings)
+      expect placed.art.lines.all(line => line.size >= just_under_7_points)
     }
   }
 }

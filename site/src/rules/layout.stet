@@ -6,7 +6,7 @@ import ./designs
 import ./flyer { Flyer, Item, cover }
 import ./folds { Fold, Side }
 import ./fonts { Font }
-import ./pen { Art, Line }
+import ./pen { Art, Line, smallest_size }
 import ./sheet { Sheet }
 
 // This keeps words away from the creases, and from the edges that a printer can't reach.
@@ -192,22 +192,27 @@ pub proof fn blocks_are_apart(source: Flyer, earlier: Int, later: Int) {
 }
 
 pub spec fn is_crowded(all: [Placed], panel: Int) -> Bool {
-  any placed in all { placed.panel == panel and placed.zoom < readable_zoom }
+  any placed in all {
+    placed.panel == panel
+      and (placed.zoom < readable_zoom or any line in placed.art.lines { line.size < smallest_size })
+  }
 }
 
 // The panels whose type had to shrink so far that it's hard to read.
 pub fn crowded_panels(all: [Placed]) -> List<Int> {
   claim every panel: Int { result.has(panel) == is_crowded(all, panel) }
 
-  // On any other panel every line is at least 6.8 points. An inch is 72 points, or 254 of our
-  // units.
+  // On any other panel every line is at least 6.8 points. An inch is 72 points, or 25.4 mm.
   claim every placed in all {
     result.has(placed.panel) or every line in placed.art.lines { line.size * 720 >= 68 * 254 }
   }
 
   var panels = List<Int>()
   for placed in all {
-    if placed.zoom < readable_zoom and not panels.has(placed.panel) { panels.push(placed.panel) }
+    // A heading with a long word shrinks further than the rest, so the zoom doesn't tell all.
+    is_hard_to_read =
+      placed.zoom < readable_zoom or placed.art.lines.any(line => line.size < smallest_size)
+    if is_hard_to_read and not panels.has(placed.panel) { panels.push(placed.panel) }
   }
 
   panels

@@ -50,7 +50,7 @@ const stacking_gap = 10
 const readable_size = 25
 
 // It may be set at 6.8 points, which always leaves a little room for a tag and a coupon's border.
-const smallest_size = 24
+pub const smallest_size = 24
 
 pub fn Pen.new(width: Int, zoom: Int, makes_room: Bool) -> Pen {
   require zoom >= 0

@@ -88,6 +88,45 @@ test "a coupon is moved to a place that's safe in the flyer as another tab left 
   expect tab.is_visible("No coupon cuts through essential text.")
 }
 
+const changed_elsewhere = "The flyer was changed in another tab"
+
+fn is_told(tab: BrowserTab) -> Bool { tab.count(css(".toast"), showing: changed_elsewhere) > 0 }
+
+fn showing(card: Flyer) -> BrowserTab {
+  tab = open_tab("/")
+  tab.set_frame_rate(4)
+  tab.store(:local, "flyer", json.encode(card))
+  tab
+}
+
+fn two_loaves() -> Flyer {
+  var card = Flyer(:half)
+  card.append(Block(:offer, "Rye"), 1)
+  card.append(Block(:offer, "Spelt"), 2)
+  card
+}
+
+test "Remove takes nothing from a flyer that has replaced the one on show" {
+  var card = Flyer(:gate)
+  card.append(Block(:note, "First"), 1)
+  tab = showing(card)
+  tab.press_in("Edit First", "enter")
+  save_unheard(tab, two_loaves())
+  tab.click("Remove")
+  expect blocks_on(tab, 2) == ["Rye"] and blocks_on(tab, 3) == ["Spelt"]
+  expect chosen_fold(tab) == "Half fold" and is_told(tab)
+  expect tab.is_visible("Paper and colors")
+}
+
+test "a click in the tray finds room in a flyer that has replaced the one on show" {
+  var card = Flyer(:gate)
+  for panel in 0..7 { card.append(Block(:note, "Note"), panel) }
+  tab = showing(card)
+  save_unheard(tab, two_loaves())
+  tab.click("Add note")
+  expect chosen_fold(tab) == "Half fold" and all_blocks(tab) == ["About us", "Rye", "Spelt"]
+}
+
 test "saved text that puts a block on a missing panel isn't loaded" {
   tab = open_tab("/")
   tab.click("Gate fold")

@@ -1,6 +1,6 @@
 import json
 import test_tabs { BrowserTab, css, open_tab }
-import ./helpers { all_blocks, blocks_on, send }
+import ./helpers { all_blocks, blocks_on, paper, send }
 import ./rules/blocks { Block, picture }
 import ./rules/flyer { Flyer }
 
@@ -125,6 +125,148 @@ test "a click in the tray finds room in a flyer that has replaced the one on sho
   save_unheard(tab, two_loaves())
   tab.click("Add note")
   expect chosen_fold(tab) == "Half fold" and all_blocks(tab) == ["About us", "Rye", "Spelt"]
+}
+
+fn saved_in(tab: BrowserTab) -> Text { tab.stored(:local, "flyer") else panic("nothing was saved") }
+
+// Takes steps in a second tab that has the same flyer, and saves the outcome unheard by the first.
+fn elsewhere(tab: BrowserTab, steps: fn(BrowserTab)) {
+  other = open_tab("/", browser: "other")
+  other.set_frame_rate(4)
+  other.store(:local, "flyer", saved_in(tab))
+  steps(other)
+  tab.store(:local, "flyer", saved_in(other), is_heard: false)
+  other.close()
+}
+
+// Its coupon cuts into its hours.
+fn tea_room(deal: Str) -> Flyer {
+  var card = Flyer(:gate)
+  card.append(Block(:coupon, deal), 5)
+  card.append(Block(:hours, "Open for {deal}"), 7)
+  card
+}
+
+// The last two are what a tab would save that still runs an older version of the page.
+type Replacement = by_its_twin | by_fewer_panels | by_other_words
+
+fn replace_unheard(tab: BrowserTab, how: Replacement) {
+  match how {
+    :by_its_twin => elsewhere(tab, other => {
+      other.add_file("twin.json", "application/json", saved_in(other).bytes)
+      other.type(css("input[type=file]"), "twin.json")
+    })
+    :by_fewer_panels => save_unheard(tab, two_loaves())
+    :by_other_words => {
+      var card = tea_room("Free cake")
+      card.append(picture(:cake), 7)
+      save_unheard(tab, card)
+    }
+  }
+}
+
+type Action =
+  | remove
+  | delete
+  | retitle
+  | fill_in
+  | switch
+  | send
+  | lift
+  | drop
+  | rescue
+  | dismiss
+  | undo
+
+// Each is about the tea room's coupon, whose form is open, or about its last panel.
+fn take_action(tab: BrowserTab, action: Action) {
+  match action {
+    :remove => tab.click("Remove")
+    :delete => tab.press_in("Done", "delete")
+    :retitle => tab.press_in("Deal", "x")
+    :fill_in => tab.press_in("Code", "x")
+    :switch => tab.click("Essential: warn if a coupon cuts it")
+    :send => tab.type("Panel", "8. Back")
+    :lift => {
+      tab.press_in("Move Free tea", "space")
+      tab.press("right")
+      tab.press("space")
+    }
+    :drop => tab.drag("Add note", paper(8))
+    :rescue => tab.click("Move the coupon")
+    :dismiss => tab.click("It's not essential")
+    :undo => tab.click("Undo")
+  }
+}
+
+fn open_tea_room() -> BrowserTab {
+  tab = showing(tea_room("Free tea"))
+  tab.click("Fern")
+  tab.press_in("Edit Free tea", "enter")
+  tab
+}
+
+test "whatever she does to a flyer that has been replaced, nothing changes and she's told" {
+  set_time_limit(120s)
+  (action, how) = (each(Action.all), each(Replacement.all))
+  tab = open_tea_room()
+  replace_unheard(tab, how)
+  saved = saved_in(tab)
+  take_action(tab, action)
+  expect saved_in(tab) == saved
+  expect tab.count(css(".toast")) == 1 and is_told(tab) and tab.count(css("#editor")) == 0
+  expect all_blocks(tab) == json.decode<Flyer>(saved).items.map(item => item.block.name())
+}
+
+test "but each of those goes ahead if the other tab only chose another paper" {
+  set_time_limit(120s)
+  action = each(Action.all.filter(it => it != :undo))
+  tab = open_tea_room()
+  elsewhere(tab, other => other.type("Paper size", "US Letter"))
+  saved = saved_in(tab)
+  take_action(tab, action)
+  expect saved_in(tab) != saved and not is_told(tab)
+  expect json.decode<Flyer>(saved_in(tab)).paper == :letter
+}
+
+test "a form doesn't turn to another block when it hears that the flyer was replaced" {
+  tab = open_tea_room()
+  replace_unheard(tab, each(Replacement.all))
+  saved = saved_in(tab)
+  tab.store(:local, "flyer", saved)
+  expect tab.count(css("#editor")) == 0
+}
+
+test "nor when New is undone" {
+  tab = open_tea_room()
+  tab.click("New")
+  tab.click("Bakery sample")
+  tab.press_in("Edit Picture: wheat", "enter")
+  tab.click("Undo")
+  expect all_blocks(tab).size == 2 and tab.count(css("#editor")) == 0
+}
+
+test "a block that was added, undone and added again elsewhere isn't the one that she saw" {
+  (tab, other) = (open_tab("/"), open_tab("/", browser: "other"))
+  other.press_in("Add note", "enter")
+  tab.store(:local, "flyer", saved_in(other))
+  tab.press_in("Edit About us", "enter")
+  other.click("Undo")
+  other.press_in("Add note", "enter")
+  tab.store(:local, "flyer", saved_in(other), is_heard: false)
+  tab.click("Remove")
+  expect saved_in(tab) == saved_in(other) and is_told(tab)
+}
+
+test "words that another tab typed aren't written over or removed unseen" {
+  tab = open_tea_room()
+  elsewhere(tab, other => {
+    other.press_in("Edit Free tea", "enter")
+    other.type("Deal", "Free scone")
+  })
+
+  take_action(tab, each(Action.retitle, Action.remove))
+  expect tab.value("Deal") == "Free scone" and is_told(tab)
 }
 
 test "saved text that puts a block on a missing panel isn't loaded" {

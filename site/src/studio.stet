@@ -60,15 +60,21 @@ fn forget_history() {
 
 pub fn step_back() {
   @store.read_again()
-  var restored = copy @draft
-  if @history.undo(edit restored) { @store.set(restored) }
+  var version = copy @draft
+  if @history.undo(edit version) { restore(version) }
   @typing_in = none
 }
 
 pub fn step_forward() {
   @store.read_again()
+  var version = copy @draft
+  if @history.redo(edit version) { restore(version) }
+}
+
+fn restore(version: Flyer) {
   var restored = copy @draft
-  if @history.redo(edit restored) { @store.set(restored) }
+  restored.restore(version)
+  @store.set(restored)
 }
 
 pub fn choose_fold(fold: Fold) {
@@ -109,8 +115,14 @@ pub fn rewrite(id: Int, reword: fn(edit Block), is_typed: Bool = false) {
 pub fn open(other: Flyer) {
   @store.read_again()
   replaced = copy @draft
-  if shelf.is_worth_keeping(replaced) { @shelf_store.change(it => shelf.put(edit it, replaced)) }
-  change(it => it = other)
+  if shelf.is_worth_keeping(replaced) {
+    @shelf_store.change(it => {
+      kept = shelf.twin_of(it, replaced) else replaced
+      shelf.put(edit it, kept)
+    })
+  }
+
+  change(it => it.replace_with(other))
   select(none)
 }
 

@@ -120,6 +120,34 @@ pub fn Flyer.rewrite(edit self, id: Int, block: Block) {
   @items[at].block = block
 }
 
+// The same flyer, with its blocks numbered in order from `first`.
+pub fn Flyer.numbered_from(self, first: Int) -> Flyer {
+  claim result.items.size == @items.size and result.next_id == first + @items.size
+  claim every at, item in @items { result.items[at] == Item { ..item, id: first + at } }
+  claim identical(result, Flyer { ..self, items: result.items, next_id: result.next_id })
+
+  items = List.filled_by(@items.size, at => Item { ..@items[at], id: first + at })
+  Flyer { ..self, items, next_id: first + items.size }
+}
+
+// Another flyer's blocks get ids that this one has never used, so that a tab or a form that still
+// holds an old id can't reach them.
+pub fn Flyer.replace_with(edit self, other: Flyer) {
+  claim @next_id >= old @next_id and every item in @items { item.id >= old @next_id }
+  claim @items.map(item => (item.panel, item.block))
+    == other.items.map(item => (item.panel, item.block))
+  claim @fold == other.fold and @has_settings_of(other)
+
+  self = other.numbered_from(@next_id)
+}
+
+// This is for Undo and Redo. The blocks have their own ids back, and no id is freed for a new one.
+pub fn Flyer.restore(edit self, version: Flyer) {
+  claim @next_id >= old @next_id and identical(self, Flyer { ..version, next_id: @next_id })
+
+  self = Flyer { ..version, next_id: max(@next_id, version.next_id) }
+}
+
 // Where the items were when the flyer last had as many panels as `fold` has.
 pub fn Flyer.known_arrangement(self, fold: Fold) -> List<Int>? {
   if fold.panel_count() == @fold.panel_count() { return @items.map(item => item.panel) }

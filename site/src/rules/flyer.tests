@@ -26,6 +26,15 @@ test "a block that has been removed can't be moved or rewritten, and its id isn'
   expect letters(card) == ["y", "", "", "c"]
 }
 
+test "nor is an id used again after the flyer is replaced, or that's undone" {
+  first = lettered(:half, ["a", "b", "", ""])
+  var card = copy first
+  card.replace_with(lettered(:roll, ["x", "", "y"]))
+  expect letters(card) == ["x", "", "y", "", "", ""] and card.items.map(item => item.id) == [3, 4]
+  card.restore(first)
+  expect card.items == first.items and card.append(Block(:note, "c"), 3) == 5
+}
+
 test "a new fold follows a sound proposal" {
   var card = lettered(:half, ["a", "bc", "de", "f"])
   card.refold(:roll, [0, 1, 2, 4, 4, 5])

@@ -17,6 +17,11 @@ pub fn put(edit shelf: List<Flyer>, replaced: Flyer) {
   shelf.truncate(most_flyers)
 }
 
+// A flyer gets new ids each time that it's opened, which mustn't put it on the shelf twice.
+pub fn twin_of(shelf: [Flyer], card: Flyer) -> Flyer? {
+  shelf.first_where(kept => kept.numbered_from(1) == card.numbered_from(1))
+}
+
 // A blank flyer or a sample can be had from New, so looking through those mustn't fill the shelf.
 pub fn is_worth_keeping(card: Flyer) -> Bool {
   contents = card.items.map(item => item.block)

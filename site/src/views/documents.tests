@@ -100,6 +100,18 @@ test "however a flyer is replaced, and whatever comes after, it can be had back"
   }
 }
 
+test "going back and forth between two flyers lists each just once" {
+  tab = open_tab("/")
+  tab.store(:local, "flyer", shop(1))
+  tab.add_file("2.json", "application/json", shop(2).bytes)
+  tab.type(css("input[type=file]"), "2.json")
+  for number in [1, 2, 1] { bring_back(tab, number) }
+  tab.click("New")
+  tab.click("Earlier flyers")
+  expect tab.texts(css("[role=menuitem]")).filter(label => label.contains(" fold, "))
+    == ["Shop 2 (half fold, 1 block)", "Shop 1 (half fold, 1 block)"]
+}
+
 test "looking through the samples adds nothing to the earlier flyers" {
   tab = open_tab("/")
   tab.store(:local, "flyer", shop(1))

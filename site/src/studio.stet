@@ -2,6 +2,7 @@
 // ask for.
 import storage
 import extra/undo { History }
+import widgets/toasts
 import ./rules/blocks { Block, Kind }
 import ./rules/cutting
 import ./rules/flyer { Flyer }
@@ -13,9 +14,9 @@ import ./rules/safe_spots { Spot }
 import ./rules/samples
 import ./rules/shelf
 import ./rules/themes { Theme }
+import ./rules/two_tabs
 
-// Undo mustn't take back what another tab has done.
-live store = storage.slot("flyer", samples.bakery(), on.outside_change: forget_history())
+live store = storage.slot("flyer", samples.bakery(), on.outside_change: follow_other_tab())
 live shelf_store = storage.slot("shelf", List<Flyer>())
 
 var history = History<Flyer>.new(max_steps: 200)
@@ -38,35 +39,70 @@ pub live broken_words = layout.broken_words(@placed)
 var selected_id: Int? = none
 pub live selected = @draft.items.first_where(item => item.id == @selected_id)
 
+// The flyer as it was before another tab's latest save.
+var last_shown = @draft
+
 pub fn select(id: Int?) {
   @selected_id = id
   @typing_in = none
 }
 
-fn change(make_change: fn(edit Flyer), typed_block: Int? = none) {
+fn save(card: Flyer) {
+  @store.set(card)
+  @last_shown = card
+}
+
+// Undo mustn't take back what another tab has done, and a form mustn't turn to another block.
+fn follow_other_tab() {
+  @history.clear()
+  @typing_in = none
+  if @selected_id is some(id) and not two_tabs.is_same_block(@last_shown, @draft, id) {
+    select(none)
+  }
+
+  @last_shown = @draft
+}
+
+// A tab that the browser has frozen misses what others save, so this shows the saved flyer. If that
+// isn't the one that she saw, `still_holds` is given both, and says whether her action can go
+// ahead.
+fn catch_up(still_holds: fn(Flyer, Flyer) -> Bool) -> Bool {
+  seen = copy @draft
   @store.read_again()
+  if @draft == seen or still_holds(seen, @draft) { return true }
+
+  toasts.show(
+    "The flyer was changed in another tab, so your change wasn't made. This is how it stands now.",
+    kind: :warning,
+    duration: 9s,
+  )
+  false
+}
+
+// This is for a change that names no block or panel, and so suits whatever flyer is saved.
+fn change(make_change: fn(edit Flyer)) {
+  @store.read_again()
+  apply(make_change)
+}
+
+fn apply(make_change: fn(edit Flyer), typed_block: Int? = none) {
   var changed = copy @draft
   make_change(edit changed)
   if changed == @draft { return }
   if typed_block is none or typed_block != @typing_in { @history.record(@draft) }
   @typing_in = typed_block
-  @store.set(changed)
-}
-
-fn forget_history() {
-  @history.clear()
-  @typing_in = none
+  save(changed)
 }
 
 pub fn step_back() {
-  @store.read_again()
+  if not catch_up((_, _) => false) { return }
   var version = copy @draft
   if @history.undo(edit version) { restore(version) }
   @typing_in = none
 }
 
 pub fn step_forward() {
-  @store.read_again()
+  if not catch_up((_, _) => false) { return }
   var version = copy @draft
   if @history.redo(edit version) { restore(version) }
 }
@@ -74,7 +110,7 @@ pub fn step_forward() {
 fn restore(version: Flyer) {
   var restored = copy @draft
   restored.restore(version)
-  @store.set(restored)
+  save(restored)
 }
 
 pub fn choose_fold(fold: Fold) {
@@ -86,30 +122,61 @@ pub fn choose_weight(weight: Weight) { change(it => it.weight = weight) }
 pub fn choose_theme(choice: Theme) { change(it => it.theme = choice) }
 
 pub fn add(kind: Kind, panel: Int, index: Int) {
+  if not catch_up((seen, saved) => two_tabs.is_same_panel(seen, saved, panel)) { return }
   var id: Int? = none
-  change(it => id = it.add(kind.example(), panel, index))
+  apply(it => id = it.add(kind.example(), panel, index))
   select(id)
 }
 
-pub fn move(id: Int, panel: Int, index: Int) { change(it => it.move(id, panel, index)) }
-pub fn remove(id: Int) { change(it => it.remove(id)) }
+pub fn add_where_there_is_room(kind: Kind) {
+  @store.read_again()
+  add(kind, layout.emptiest_panel(@draft.fold, @placed), @placed.size)
+}
 
-pub fn move_to_safety(coupon: Int) -> Spot? {
+// Returns false if the view was out of date, and nothing was moved.
+pub fn move(id: Int, panel: Int, index: Int) -> ignorable Bool {
+  is_sure = catch_up((seen, saved) => {
+    two_tabs.is_untouched(seen, saved, id) and two_tabs.is_same_panel(seen, saved, panel)
+  })
+
+  if is_sure { apply(it => it.move(id, panel, index)) }
+  is_sure
+}
+
+pub fn remove(id: Int) {
+  if catch_up((seen, saved) => two_tabs.is_untouched(seen, saved, id)) {
+    apply(it => it.remove(id))
+  }
+}
+
+pub type Rescue = moved(Spot) | nowhere_safe | out_of_date
+
+pub fn move_to_safety(coupon: Int) -> Rescue {
+  if not catch_up((seen, saved) => two_tabs.is_untouched(seen, saved, coupon)) {
+    return :out_of_date
+  }
+
   var spot: Spot? = none
-  change(it => spot = safe_spots.move_to_safety(edit it, coupon))
-  spot
+  apply(it => spot = safe_spots.move_to_safety(edit it, coupon))
+  if spot is some(found) { :moved(found) } else { :nowhere_safe }
 }
 
 pub fn rewrite(id: Int, reword: fn(edit Block), is_typed: Bool = false) {
-  // The block is read inside the change, since another tab may have saved newer words in it.
-  change(
-    it => {
-      var block = (it.item(id) else return).block
-      reword(edit block)
-      it.rewrite(id, block)
-    },
-    typed_block: if is_typed { id } else { none },
-  )
+  shown = (@draft.item(id) else return).block
+  var hers = copy shown
+  reword(edit hers)
+
+  // Another tab may have saved newer words in the block's other fields.
+  var merged = copy hers
+  is_sure = catch_up((seen, saved) => {
+    found = saved.item(id) else return false
+    merged = two_tabs.merge(shown, hers, found.block) else return false
+    two_tabs.is_same_block(seen, saved, id)
+  })
+
+  if is_sure {
+    apply(it => it.rewrite(id, merged), typed_block: if is_typed { id } else { none })
+  }
 }
 
 pub fn open(other: Flyer) {

@@ -129,14 +129,15 @@ test "a click in the tray finds room in a flyer that has replaced the one on sho
 
 fn saved_in(tab: BrowserTab) -> Text { tab.stored(:local, "flyer") else panic("nothing was saved") }
 
-// Takes steps in a second tab that has the same flyer, and saves the outcome unheard by the first.
-fn elsewhere(tab: BrowserTab, steps: fn(BrowserTab)) {
+// What a second tab saves if it begins with the same flyer, and takes these steps.
+fn elsewhere(tab: BrowserTab, steps: fn(BrowserTab)) -> Flyer {
   other = open_tab("/", browser: "other")
   other.set_frame_rate(4)
   other.store(:local, "flyer", saved_in(tab))
   steps(other)
-  tab.store(:local, "flyer", saved_in(other), is_heard: false)
+  saved = json.decode<Flyer>(saved_in(other))
   other.close()
+  saved
 }
 
 // Its coupon cuts into its hours.
@@ -150,17 +151,17 @@ fn tea_room(deal: Str) -> Flyer {
 // The last two are what a tab would save that still runs an older version of the page.
 type Replacement = by_its_twin | by_fewer_panels | by_other_words
 
-fn replace_unheard(tab: BrowserTab, how: Replacement) {
+fn replacement(tab: BrowserTab, how: Replacement) -> Flyer {
   match how {
     :by_its_twin => elsewhere(tab, other => {
       other.add_file("twin.json", "application/json", saved_in(other).bytes)
       other.type(css("input[type=file]"), "twin.json")
     })
-    :by_fewer_panels => save_unheard(tab, two_loaves())
+    :by_fewer_panels => two_loaves()
     :by_other_words => {
       var card = tea_room("Free cake")
       card.append(picture(:cake), 7)
-      save_unheard(tab, card)
+      card
     }
   }
 }
@@ -210,7 +211,7 @@ test "whatever she does to a flyer that has been replaced, nothing changes and s
   set_time_limit(120s)
   (action, how) = (each(Action.all), each(Replacement.all))
   tab = open_tea_room()
-  replace_unheard(tab, how)
+  save_unheard(tab, replacement(tab, how))
   saved = saved_in(tab)
   take_action(tab, action)
   expect saved_in(tab) == saved
@@ -222,7 +223,7 @@ test "but each of those goes ahead if the other tab only chose another paper" {
   set_time_limit(120s)
   action = each(Action.all.filter(it => it != :undo))
   tab = open_tea_room()
-  elsewhere(tab, other => other.type("Paper size", "US Letter"))
+  save_unheard(tab, elsewhere(tab, other => other.type("Paper size", "US Letter")))
   saved = saved_in(tab)
   take_action(tab, action)
   expect saved_in(tab) != saved and not is_told(tab)
@@ -231,9 +232,15 @@ test "but each of those goes ahead if the other tab only chose another paper" {
 
 test "a form doesn't turn to another block when it hears that the flyer was replaced" {
   tab = open_tea_room()
-  replace_unheard(tab, each(Replacement.all))
-  saved = saved_in(tab)
-  tab.store(:local, "flyer", saved)
+  tab.store(:local, "flyer", json.encode(replacement(tab, each(Replacement.all))))
+  expect tab.count(css("#editor")) == 0
+}
+
+test "nor when that's the first thing that the page hears" {
+  tab = showing(tea_room("Free tea"))
+  tab.reload()
+  tab.press_in("Edit Free tea", "enter")
+  tab.store(:local, "flyer", json.encode(two_loaves()))
   expect tab.count(css("#editor")) == 0
 }
 
@@ -260,13 +267,36 @@ test "a block that was added, undone and added again elsewhere isn't the one tha
 
 test "words that another tab typed aren't written over or removed unseen" {
   tab = open_tea_room()
-  elsewhere(tab, other => {
+  reworded = elsewhere(tab, other => {
     other.press_in("Edit Free tea", "enter")
     other.type("Deal", "Free scone")
   })
 
+  save_unheard(tab, reworded)
   take_action(tab, each(Action.retitle, Action.remove))
   expect tab.value("Deal") == "Free scone" and is_told(tab)
+}
+
+test "edits to different fields are both kept, after all else that the other tab has done" {
+  tab = open_tea_room()
+  reworked = elsewhere(tab, other => {
+    other.press_in("Edit Free tea", "enter")
+    other.type("Code", "TEA")
+    other.click("Roll fold")
+    other.press_in("Add note", "enter")
+  })
+
+  save_unheard(tab, reworked)
+  tab.type("Deal", "Free scone")
+  expect tab.value("Deal") == "Free scone" and tab.value("Code") == "TEA" and not is_told(tab)
+}
+
+test "a form stays open while it hears of edits to its block" {
+  (first, second) = (open_tab("/"), open_tab("/"))
+  for tab in [first, second] { tab.press_in("Edit Find us", "enter") }
+  second.type("Heading", "Visit")
+  second.click("Gate fold")
+  expect first.value("Heading") == "Visit" and not is_told(first)
 }
 
 test "saved text that puts a block on a missing panel isn't loaded" {

@@ -28,8 +28,7 @@ pub view Editor(item: Item) {
   }
 
   fn send_to(panel: Int) {
-    studio.move(item.id, panel, studio.draft.items.size)
-    show_on(panel)
+    if studio.move(item.id, panel, studio.draft.items.size) { show_on(panel) }
   }
 
   <section

@@ -3,7 +3,6 @@ import icons { Icon }
 import page
 import extra/sortable/dragging { Point }
 import ../rules/blocks { Kind }
-import ../rules/layout
 import ../studio
 
 pub data Target { panel: Int, index: Int }
@@ -26,10 +25,6 @@ fn target_at(pointer: Point) -> Target? {
   }
 
   none
-}
-
-fn add_where_there_is_room(kind: Kind) {
-  studio.add(kind, layout.emptiest_panel(studio.sheet.fold, studio.placed), studio.placed.size)
 }
 
 pub view Tray() {
@@ -86,7 +81,7 @@ pub view Tray() {
         }
         on.click={
           is_by_key = event.click_count == 0
-          if is_by_key or not @was_dragged { add_where_there_is_room(kind) }
+          if is_by_key or not @was_dragged { studio.add_where_there_is_room(kind) }
         }
       >
         <Icon name={icon_of(kind)}/>{kind.label}

@@ -60,13 +60,16 @@ pub view Warnings() {
 }
 
 fn move_to_safety(coupon: Int) {
-  spot = studio.move_to_safety(coupon) else {
-    advice = "Try another fold, or move the text that's behind it."
-    toasts.show("There's no safe place for this coupon. {advice}", kind: :warning, duration: 9s)
-    return
+  match studio.move_to_safety(coupon) {
+    :moved(spot) => {
+      toasts.show("The coupon is now in a safe place on panel {spot.panel + 1}.", kind: :success)
+    }
+    :nowhere_safe => {
+      advice = "Try another fold, or move the text that's behind it."
+      toasts.show("There's no safe place for this coupon. {advice}", kind: :warning, duration: 9s)
+    }
+    :out_of_date => {}  // She has been told why.
   }
-
-  toasts.show("The coupon is now in a safe place on panel {spot.panel + 1}.", kind: :success)
 }
 
 pub fn describe_clash(clash: Clash) -> Text {

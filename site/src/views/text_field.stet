@@ -15,6 +15,7 @@ pub view TextField(
   on.enter: Text,
 ) {
   var last_cut: Cut? = none
+  var cuts = 0
   var before_composing: Text? = none
 
   fn enter(value: Text, event: TextEvent) {
@@ -38,6 +39,7 @@ pub view TextField(
     on.enter(kept.text())
     if kept != entered {
       @last_cut = Cut { before, after: kept.text() }
+      @cuts += 1
       Window.place_caret("field-{name}", kept.head)
     }
   }
@@ -66,7 +68,8 @@ pub view TextField(
     </label>
     <div id="limit-{name}" role="alert">
       if @last_cut?.after == text {
-        <p class="danger">
+        // The key makes it a new message each time, so that each loss is announced.
+        <p class="danger" key={@cuts}>
           "The end of what you entered was left out. The limit is {limit.with_commas()} characters."
         </p>
       }

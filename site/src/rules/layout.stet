@@ -194,7 +194,8 @@ pub proof fn blocks_are_apart(source: Flyer, earlier: Int, later: Int) {
 pub spec fn is_crowded(all: [Placed], panel: Int) -> Bool {
   any placed in all {
     placed.panel == panel
-      and (placed.zoom < readable_zoom or any line in placed.art.lines { line.size < smallest_size })
+      and (placed.zoom < readable_zoom
+        or any line in placed.art.lines { line.size < smallest_size })
   }
 }
 

@@ -1,5 +1,6 @@
 // The things that an owner puts on a flyer.
 import json { Json }
+import ./images { Image, PictureSize }
 
 // `is_essential` is how a new block of this kind starts out, and the owner can change it.
 pub table Kind | label: Str | is_essential: Bool {
@@ -30,19 +31,25 @@ pub type Motif =
   | gift
   | shop
 
-// `detail` is a short extra, such as an offer's price or a coupon's code. Only a picture shows its
-// `motif`. If a block is essential, its words mustn't be lost when a coupon is cut out.
+pub data OwnPicture { file_name: Text, image: Image }
+
+// `detail` is a short extra, such as an offer's price or a coupon's code. A picture shows the
+// owner's `own` at its `size`, or else its `motif`. If a block is essential, its words or her
+// picture mustn't be lost when a coupon is cut out.
 pub data Block {
   kind: Kind,
   title: Text = "",
   body: Text = "",
   detail: Text = "",
   motif: Motif = :shop,
+  own: OwnPicture? = none,
+  size: PictureSize = :large,
   is_essential: Bool,
 }
 
 Kind is Json
 Motif is Json
+OwnPicture is Json
 Block is Json
 
 pub fn Block.new(kind: Kind, title: Str = "", body: Str = "", detail: Str = "") -> Block {
@@ -51,9 +58,32 @@ pub fn Block.new(kind: Kind, title: Str = "", body: Str = "", detail: Str = "") 
 
 pub fn picture(motif: Motif) -> Block { Block { ..Block(:picture), motif } }
 
+// Her own picture, if that's what this block shows.
+pub fn Block.image(self) -> Image? {
+  if @kind == :picture { @own?.image } else { none }
+}
+
+pub fn Block.is_drawing(self) -> Bool { @kind == :picture and @own is none }
+
+// A picture that takes the place of another of hers keeps its settings.
+pub fn Block.use_own(edit self, own: OwnPicture) {
+  if @own is none { @is_essential = true }
+  @own = own
+}
+
+pub fn Block.use_drawing(edit self, motif: Motif) {
+  self = Block { ..self, motif, own: none, size: :large, is_essential: false }
+}
+
+pub fn own_picture(own: OwnPicture) -> Block {
+  var block = Block(:picture)
+  block.use_own(own)
+  block
+}
+
 // What the page calls this block.
 pub fn Block.name(self) -> Text {
-  if @kind == :picture { return "Picture: {@motif.name}" }
+  if @kind == :picture { return @own?.file_name else "Picture: {@motif.name}" }
   if @title.is_blank() { @kind.label } else { @title.trim() }
 }
 

@@ -6,7 +6,7 @@ import ./pen { Align, Art, Pen, Style }
 const body = Style { font: :sans, size: 50 }
 const smallest_picture = 380
 
-// A coupon's dashed border and a picture's drawing aren't in the art, since they follow its frame.
+// A coupon's dashed border and a picture aren't in the art, since they follow its frame.
 // Without `makes_room` it's only a trial, which may chop words, and says so in `is_chopped`.
 pub fn draw(block: Block, width: Int, zoom: Int, headings: Font, makes_room: Bool = true) -> Art {
   require zoom >= 0
@@ -22,12 +22,18 @@ pub fn draw(block: Block, width: Int, zoom: Int, headings: Font, makes_room: Boo
     :coupon => coupon(edit nib, block, headings)
     :contact => paragraph(edit nib, block, headings, :center)
     :note => paragraph(edit nib, block, headings, :left)
-    :picture => nib.skip(smallest_picture)
+    :picture =>
+      nib.skip(min(full_picture_height(block, width) else smallest_picture, smallest_picture))
   }
 
   // A block with no words still takes some room, so that the owner can find it.
   if nib.art.height == 0 { nib.skip(100) }
   nib.art
+}
+
+// How tall her own picture is at the size that she chose, if its panel has room.
+pub fn full_picture_height(block: Block, width: Int) -> Int? {
+  (try block.image()).height_at(block.size.width_in(width))
 }
 
 fn headline(edit nib: Pen, block: Block, font: Font) {

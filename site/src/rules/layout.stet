@@ -31,6 +31,22 @@ pub fn Placed.area_of(self, line: Line) -> Area {
   Area { ..line.area, x: @frame.x + line.area.x, y: @frame.y + line.area.y }
 }
 
+// Where her own picture is on its side of the sheet, if that's what this block shows.
+pub fn Placed.picture_area(self) -> Area? {
+  claim (result is none) == (@block.image() is none)
+
+  // It's in its own proportions, inside its frame, and centered across it to the nearest unit.
+  claim if result is some(area) and @block.image() is some(image) {
+    image.has_shape(area.width, area.height)
+      and @frame.contains(area)
+      and 0 <= (@frame.right() - area.right()) - (area.x - @frame.x) <= 1
+  }
+
+  (width, height) = (try @block.image()).fitted(@block.size.width_in(@frame.width), @frame.height)
+  x = @frame.x + (@frame.width - width) / 2
+  Area { x, y: @frame.y + (@frame.height - height) / 2, width, height }
+}
+
 pub fn room_on(flat: Sheet, panel: Int) -> Area {
   require 0 <= panel < flat.fold.panel_count()
 
@@ -267,7 +283,9 @@ fn zoom_on(all: [Placed], panel: Int) -> Int {
 }
 
 fn height_on(all: [Placed], panel: Int) -> Int {
-  all.sum(placed => if placed.panel == panel { placed.art.height } else { 0 })
+  all.sum(placed => {
+    if placed.panel == panel { placed.picture_area()?.height else placed.art.height } else { 0 }
+  })
 }
 
 // The drawings that were measured are the ones that are printed.
@@ -288,8 +306,9 @@ spec fn Column.is_for(self, source: Flyer, panel: Int) -> Bool {
     }
 }
 
-// A panel that's too full shrinks its type, and never drops a block. Spare room goes to pictures
-// first, and then to the gaps.
+// A panel that's too full shrinks its type, and never drops a block. The type is sized with every
+// picture at its least. Spare room goes to her own pictures first, then to drawings, and then to
+// the gaps.
 fn fit(contents: [Block], room: Area, headings: Font) -> Column {
   require room.width >= 0 and room.height >= 0
   claim every frame in result.frames { is_inside(frame, room) }
@@ -305,30 +324,55 @@ fn fit(contents: [Block], room: Area, headings: Font) -> Column {
   var setting = largest_setting(contents, room, headings, makes_room: false)
   if setting.arts.any(art => art.is_chopped) { setting = largest_setting(contents, room, headings) }
 
-  heights = grow_pictures(contents, setting.arts.map(art => art.height), room)
+  var heights = setting.arts.map(art => art.height)
+  if setting.zoom == 100 { heights = grow_own_pictures(contents, heights, room) }
+  heights = grow_drawings(contents, heights, room)
   Column { zoom: setting.zoom, arts: setting.arts, frames: stack(heights, room) }
 }
 
-// Shares the spare room among the pictures, until they're square.
-fn grow_pictures(contents: [Block], heights: [Int], room: Area) -> List<Int> {
+// Gives her pictures their full heights, or else the largest share of those that there's room for.
+fn grow_own_pictures(contents: [Block], heights: [Int], room: Area) -> List<Int> {
+  proved require heights.size == contents.size and heights.sum() <= room.height
+  claim result.size == heights.size and result.sum() <= room.height
+  claim every at, height in heights { result[at] >= height }
+  claim every at, block in contents { block.kind == :picture or result[at] == heights[at] }
+
+  full = contents.map(block => designs.full_picture_height(block, room.width) else 0)
+  tallest = full.max() else 0
+
+  // A share is counted in the tallest one's units, so a step changes no picture by more than one.
+  var grown: List<Int> = heights, share = 0, too_large = tallest + 1
+  while too_large - share > 1 {
+    middle = (share + too_large) / 2
+    tried = List.filled_by(heights.size, at => max(heights[at], full[at] * middle / tallest))
+    if tried.sum() + gap * (tried.size - 1) <= room.height {
+      (grown, share) = (tried, middle)
+    } else {
+      too_large = middle
+    }
+  }
+
+  grown
+}
+
+// Shares the spare room among the drawings, until they're square.
+fn grow_drawings(contents: [Block], heights: [Int], room: Area) -> List<Int> {
   proved require heights.size == contents.size and heights.sum() <= room.height
   proved require room.width >= 0 and every height in heights { height >= 0 }
   claim result.size == heights.size and result.sum() <= room.height
   claim every height in result { height >= 0 }
-  claim every at, block in contents { block.kind == :picture or result[at] == heights[at] }
+  claim every at, block in contents { block.is_drawing() or result[at] == heights[at] }
 
   spare = max(0, room.height - heights.sum() - 2 * gap * contents.size)
-  share = spare / max(1, contents.count(block => block.kind == :picture))
+  share = spare / max(1, contents.count(block => block.is_drawing()))
 
   var grown = List<Int>()
   for at, block in contents {
     invariant grown.size == at
     invariant grown.sum()
-      <= heights[..at].sum() + share * contents[..at].count(other => other.kind == :picture)
+      <= heights[..at].sum() + share * contents[..at].count(other => other.is_drawing())
 
-    grown.push(
-      if block.kind == :picture { min(heights[at] + share, room.width) } else { heights[at] }
-    )
+    grown.push(if block.is_drawing() { min(heights[at] + share, room.width) } else { heights[at] })
   }
 
   grown

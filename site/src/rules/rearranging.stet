@@ -43,8 +43,11 @@ pub proof fn a_fold_can_be_tried(source: Flyer, fold: Fold) {
 fn propose(source: Flyer, fold: Fold) -> List<Int> {
   last = source.fold.panel_count() - 1
   middle = source.items.filter(item => cover < item.panel < last)
-  width = layout.room_on(Sheet { ..source.sheet(), fold }, 1).width
-  heights = middle.map(item => designs.draw(item.block, width, 100, source.theme.headings).height)
+  room = layout.room_on(Sheet { ..source.sheet(), fold }, 1)
+  heights = middle.map(item => {
+    designs.full_picture_height(item.block, room.width).map(height => min(height, room.height))
+      else designs.draw(item.block, room.width, 100, source.theme.headings).height
+  })
 
   var panels = List.filled(source.items_on(cover).size, cover)
   for at, size in share_out(middle, heights, fold.panel_count() - 2) {

@@ -1,6 +1,6 @@
 import json
 import ./blocks { Block, Kind }
-import ./helpers { lettered, letters }
+import ./helpers { lettered, letters, photo }
 
 // Gives every block the same long text, so that two of them about fill a narrow panel.
 fn wordy(fold: Fold, panels: [Str]) -> Flyer {
@@ -29,6 +29,14 @@ test "a tall block counts for more than a short one" {
   card.rewrite(1, Block(:note, "a", body: "line\n".repeat(14)))
   change_fold(edit card, :half)
   expect letters(card) == ["", "a", "bcd", ""]
+}
+
+test "and so does a tall picture of hers" {
+  var card = Flyer(:roll)
+  card.append(photo(100, 200), 1)
+  for panel in 2..=4 { card.append(Block(:note, body: "line\n".repeat(10)), panel) }
+  change_fold(edit card, :half)
+  expect card.items.map(item => item.panel) == [1, 2, 2, 2]
 }
 
 test "small neighbors stay together, and spare panels come last" {

@@ -1,5 +1,5 @@
 // What a tab can be sure of, when it shows the flyer `seen` and another tab has since left `saved`.
-import ./blocks { Block, Kind }
+import ./blocks { Block, Kind, Motif, OwnPicture }
 import ./flyer { Flyer }
 
 // This page never gives one id to two blocks, but a tab that runs an older version of it does. So a
@@ -72,6 +72,8 @@ pub fn merge(seen: Block, hers: Block, saved: Block) -> Block? {
       and keeps_both(seen.body, hers.body, saved.body, merged.body)
       and keeps_both(seen.detail, hers.detail, saved.detail, merged.detail)
       and keeps_both(seen.motif, hers.motif, saved.motif, merged.motif)
+      and keeps_both(seen.own, hers.own, saved.own, merged.own)
+      and keeps_both(seen.size, hers.size, saved.size, merged.size)
       and keeps_both(seen.is_essential, hers.is_essential, saved.is_essential, merged.is_essential)
   }
 
@@ -79,20 +81,27 @@ pub fn merge(seen: Block, hers: Block, saved: Block) -> Block? {
   spec is_apart = (hers.title == seen.title or saved.title == seen.title)
     and (hers.body == seen.body or saved.body == seen.body)
     and (hers.detail == seen.detail or saved.detail == seen.detail)
-    and (hers.motif == seen.motif or saved.motif == seen.motif)
+    and (artwork(hers) == artwork(seen) or artwork(saved) == artwork(seen))
+    and (hers.size == seen.size or saved.size == seen.size)
   claim if is_apart and (hers != seen or saved == seen) { result is not none }
 
   // Here there's no telling which field she meant, as when her key didn't fit.
   if hers == seen and saved != seen { return none }
+  (motif, own) = try newest(artwork(seen), artwork(hers), artwork(saved))
   Block {
     kind: saved.kind,
     title: try newest(seen.title, hers.title, saved.title),
     body: try newest(seen.body, hers.body, saved.body),
     detail: try newest(seen.detail, hers.detail, saved.detail),
-    motif: try newest(seen.motif, hers.motif, saved.motif),
+    motif,
+    own,
+    size: try newest(seen.size, hers.size, saved.size),
     is_essential: try newest(seen.is_essential, hers.is_essential, saved.is_essential),
   }
 }
+
+// A drawing and her own picture take each other's place, so they count as one field.
+fn artwork(block: Block) -> (Motif, OwnPicture?) { (block.motif, block.own) }
 
 fn newest<T: Equal + Copy>(seen: T, hers: T, saved: T) -> T? {
   if hers == seen or hers == saved { saved } else if saved == seen { hers } else { none }

@@ -1,5 +1,5 @@
 import ./folds { Fold }
-import ./helpers { lettered }
+import ./helpers { lettered, photo }
 import ./rearranging
 
 type Id = Int where 1 <= it <= 4
@@ -59,4 +59,11 @@ test "a panel is the same until its blocks or the fold are changed" {
   expect List.filled_by(4, panel => is_same_panel(four_notes(), saved, panel))
     == [true, false, true, true]
   expect not is_same_panel(four_notes(), edited([:refold(:roll)]), 0)
+}
+
+test "a new picture merges with a new size, but not with another picture or a drawing" {
+  (seen, hers) = (photo(3, 2), photo(1, 1))
+  expect merge(seen, hers, photo(3, 2, size: :small)) == photo(1, 1, size: :small)
+  expect merge(seen, hers, photo(2, 2)) is none
+  expect merge(blocks.picture(:shop), blocks.picture(:cake), hers) is none
 }

@@ -7,7 +7,8 @@ import ./sheet { Sheet }
 // Scissors wander, and a printer's two sides never line up exactly, so a cut takes 2 mm extra.
 pub const slack = 20
 
-// Cutting out the block `coupon` takes some or all of these lines from the block `victim`.
+// Cutting out the block `coupon` takes some or all of these lines from the block `victim`. If there
+// are none, it takes some of her own picture.
 pub data Clash { coupon: Int, victim: Int, lines: List<Line> }
 
 // The hole that a coupon leaves, as it's seen from the other side.
@@ -25,12 +26,22 @@ spec fn reaches(width: Int, coupon: Placed, victim: Placed, line: Line) -> Bool 
     and y < cut.y + cut.height + slack
 }
 
+// The same for her own picture. A drawing has no area to reach.
+spec fn reaches_picture(width: Int, coupon: Placed, victim: Placed) -> Bool {
+  cut = coupon.frame
+  victim.picture_area() is some(area)
+    and area.x + cut.x - slack < width < area.x + area.width + cut.x + cut.width + slack
+    and cut.y - slack < area.y + area.height
+    and area.y < cut.y + cut.height + slack
+}
+
 // Whether cutting out `coupon` harms `victim`.
 pub spec fn harms(width: Int, coupon: Placed, victim: Placed) -> Bool {
   coupon.block.kind == :coupon
     and victim.block.is_essential
     and victim.side != coupon.side
-    and any line in victim.art.lines { reaches(width, coupon, victim, line) }
+    and (reaches_picture(width, coupon, victim)
+      or any line in victim.art.lines { reaches(width, coupon, victim, line) })
 }
 
 // Whether a clash names these two blocks, and lists just the lines that the cut reaches, in order.
@@ -94,25 +105,24 @@ pub fn clashes(flat: Sheet, all: [Placed]) -> List<Clash> {
         }
       }
 
-      lines = lost_lines(flat, coupon, victim)
-      if not lines.is_empty() {
-        found.push(Clash { coupon: coupon.id, victim: victim.id, lines })
-      }
+      if clash_of(flat, coupon, victim) is some(clash) { found.push(clash) }
     }
   }
 
   found
 }
 
-fn lost_lines(flat: Sheet, coupon: Placed, victim: Placed) -> List<Line> {
-  claim result.is_empty() == not harms(flat.paper.width, coupon, victim)
-  claim result.is_empty()
-    or result == victim.art.lines.filter(line => reaches(flat.paper.width, coupon, victim, line))
+fn clash_of(flat: Sheet, coupon: Placed, victim: Placed) -> Clash? {
+  claim (result is not none) == harms(flat.paper.width, coupon, victim)
+  claim if result is some(clash) { tells_of(clash, flat.paper.width, coupon, victim) }
 
-  if coupon.block.kind != :coupon or not victim.block.is_essential { return [] }
-  if victim.side == coupon.side { return [] }
+  if coupon.block.kind != :coupon or not victim.block.is_essential { return none }
+  if victim.side == coupon.side { return none }
   hole = hole_behind(flat, coupon)
-  victim.art.lines.filter(line => hole.overlaps(victim.area_of(line)))
+  lines = victim.art.lines.filter(line => hole.overlaps(victim.area_of(line)))
+  cuts_picture = victim.picture_area() is some(area) and hole.overlaps(area)
+  if lines.is_empty() and not cuts_picture { return none }
+  Clash { coupon: coupon.id, victim: victim.id, lines }
 }
 
 spec fn has_dot(area: Area, x: Int, y: Int) -> Bool {
@@ -158,5 +168,24 @@ pub proof fn a_pricked_line_is_listed(
     any clash in found {
       clash.coupon == coupon.id and clash.victim == other.id and clash.lines.has(line)
     }
+  }
+}
+
+// If such a pin comes out in an essential picture, then a warning names both blocks.
+pub proof fn a_pricked_picture_is_named(
+  flat: Sheet,
+  all: [Placed],
+  coupon: Placed,
+  other: Placed,
+  x: Int,
+  y: Int,
+) {
+  require all.has(coupon) and coupon.block.kind == :coupon
+  require all.has(other) and other.block.is_essential and other.side != coupon.side
+  require -20 <= x - coupon.frame.x < coupon.frame.width + 20
+  require -20 <= y - coupon.frame.y < coupon.frame.height + 20
+  require other.picture_area() is some(area) and has_dot(area, flat.paper.width - 1 - x, y)
+  claim if clashes(flat, all) returns found {
+    any clash in found { clash.coupon == coupon.id and clash.victim == other.id }
   }
 }

@@ -1,6 +1,7 @@
 import ./blocks { Block }
 import ./flyer { Flyer }
 import ./folds { Fold }
+import ./helpers { photo }
 
 const coupon = Block(:coupon, "Free tea")
 const hours = Block(:hours, "Open daily")
@@ -70,6 +71,33 @@ test "a line is lost if it's less than 2 mm from any edge of the cut" {
     (left, line.bottom() + apart),
     (left - apart - 100, line.y),
     (right + apart, line.y),
+  )
+
+  small = Placed { ..front, frame: Area { x, y, width: 100, height: 100 } }
+  expect clashes(card.sheet(), [small, back]).size == if apart == 19 { 1 } else { 0 }
+}
+
+fn clash_count(card: Flyer) -> Int { clashes(card.sheet(), layout.lay_out(card)).size }
+
+test "a coupon harms her essential picture behind it, but never a drawing" {
+  map = photo(1200, 800)
+  drawing = Block { ..blocks.picture(:cake), is_essential: true }
+  expect [map, Block { ..map, is_essential: false }, drawing].map(block => {
+    clash_count(with_two(:roll, (coupon, 2), (block, 4)))
+  }) == [1, 0, 0]
+}
+
+test "it's the picture's own rectangle that counts, and not its block's whole width" {
+  card = with_two(:half, (coupon, 2), (photo(300, 200, size: :small), 3))
+  [front, back] = layout.lay_out(card) else panic("the flyer has two blocks")
+
+  // The picture is 438 by 292, at 523 and 904. Seen from the coupon's side it runs from 2009.
+  apart = each(19, 20)
+  (x, y) = each(
+    (2009, 904 - apart - 100),
+    (2009, 904 + 292 + apart),
+    (2009 - apart - 100, 904),
+    (2009 + 438 + apart, 904),
   )
 
   small = Placed { ..front, frame: Area { x, y, width: 100, height: 100 } }

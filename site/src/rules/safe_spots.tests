@@ -1,5 +1,6 @@
 import ./blocks { Block }
 import ./folds { Fold }
+import ./helpers { photo }
 import ./rearranging
 import ./samples
 
@@ -64,4 +65,12 @@ test "it isn't left where another coupon cuts into it" {
   expect problems_of(card).clashes.map(clash => (clash.coupon, clash.victim)) == [(2, 4), (3, 2)]
   expect move_to_safety(edit card, id) is not none
   expect problems_of(card).clashes == []
+}
+
+test "it's moved away from her picture, and not to behind another" {
+  var card = Flyer(:roll)
+  id = card.append(tea, 2)
+  for panel in [0, 4] { card.append(photo(1200, 800), panel) }
+  expect problems_of(card).clashes.size == 1
+  expect move_to_safety(edit card, id) == Spot { panel: 3, index: 0 }
 }

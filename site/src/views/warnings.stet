@@ -1,5 +1,5 @@
-// What's wrong with the flyer: coupons that cut through essential text, panels that are too
-// full, and words that are broken.
+// What's wrong with the flyer: coupons that cut through essential text or pictures, panels that are
+// too full, and words that are broken.
 import icons { Icon }
 import unicode
 import widgets/toasts
@@ -65,7 +65,7 @@ fn move_to_safety(coupon: Int) {
       toasts.show("The coupon is now in a safe place on panel {spot.panel + 1}.", kind: :success)
     }
     :nowhere_safe => {
-      advice = "Try another fold, or move the text that's behind it."
+      advice = "Try another fold, or move what's behind it."
       toasts.show("There's no safe place for this coupon. {advice}", kind: :warning, duration: 9s)
     }
     :out_of_date => {}  // She has been told why.
@@ -75,10 +75,13 @@ fn move_to_safety(coupon: Int) {
 pub fn describe_clash(clash: Clash) -> Text {
   coupon = studio.draft.item(clash.coupon) else panic("a clash's coupon is on the flyer")
   victim = studio.draft.item(clash.victim) else panic("a clash's victim is on the flyer")
+  harm = "Cutting out “{coupon.block.name()}” cuts into “{victim.block.name()}” on panel "
+    + "{victim.panel + 1}"
+  if clash.lines.is_empty() { return "{harm}." }
+
   words = clash.lines[..min(clash.lines.size, quoted_lines)].map(line => line.text).join(" / ")
   quote = if clash.lines.size > quoted_lines { "{words}…" } else { words }
-  "Cutting out “{coupon.block.name()}” cuts into “{victim.block.name()}” on panel "
-    + "{victim.panel + 1}, where it says “{quote}”"
+  "{harm}, where it says “{quote}”"
 }
 
 pub fn describe_crowding(panel: Int) -> Text {

@@ -3,6 +3,7 @@ import test_tabs { css, open_tab }
 import ../helpers { blocks_on, load_deli, send }
 import ../rules/blocks { Block }
 import ../rules/flyer { Flyer }
+import ../rules/helpers as rule_helpers { photo }
 
 with test_tabs
 
@@ -180,4 +181,18 @@ test "the browser draws a line just where the coupon check takes it to be" {
       errors.all(pixels => pixels.abs() < 1.5)
     })
   }
+}
+
+test "a picture that two coupons cut into has two warnings, and is marked once" {
+  var card = Flyer(:roll)
+  for deal in ["Free tea", "Free cake"] { card.append(Block(:coupon, deal), 2) }
+  card.append(photo(1200, 800), 4)
+  tab = open_tab("/")
+  tab.store(:local, "flyer", json.encode(card))
+  expect tab.texts(css(".cut p")) == [
+    "Cutting out “Free tea” cuts into “photo.png” on panel 5.",
+    "Cutting out “Free cake” cuts into “photo.png” on panel 5.",
+  ]
+  expect tab.count(css("[data-paper='5'] .lost[width='806'][height='538']")) == 1
+  expect tab.count(css(".printout .lost")) == 0
 }

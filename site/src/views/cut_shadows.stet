@@ -18,7 +18,8 @@ pub view CutShadows(side: Side) {
     for clash in studio.clashes if clash.victim == victim.id key clash.coupon {
       for at, line in clash.lines key at { <Rectangle class="lost" bounds={victim.area_of(line)}/> }
     }
-    if victim.picture_area() is some(area) and studio.clashes.any(clash => clash.victim == victim.id) {
+    if victim.picture_area() is some(area)
+        and studio.clashes.any(clash => clash.victim == victim.id) {
       <Rectangle class="lost whole" bounds={area}/>
     }
   }

@@ -59,6 +59,7 @@ view Reminders() {
     for at, clash in studio.clashes key at { <li>{warnings.describe_clash(clash)}</li> }
     for panel in studio.crowded { <li>{warnings.describe_crowding(panel)}</li> }
     for broken in studio.broken_words { <li>{warnings.describe_break(broken)}</li> }
+    for flawed in warnings.flawed_pictures { <li>{warnings.describe_flaw(flawed)}</li> }
   </ul>
 }
 

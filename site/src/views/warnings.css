@@ -11,7 +11,7 @@ section { --gap: 0.6rem; outline: none }
 
 .finding > :global(svg) { margin-top: 0.15rem; color: var(--mood) }
 .cut { --mood: var(--alarm) }
-.crowded, .broken { --mood: #c07c00 }
+.crowded, .broken, .flawed { --mood: #c07c00 }
 .clear { --mood: var(--selection) }
 
 p { margin: 0; font-size: 0.85rem; overflow-wrap: anywhere }

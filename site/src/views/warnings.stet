@@ -1,16 +1,20 @@
 // What's wrong with the flyer: coupons that cut through essential text or pictures, panels that are
-// too full, and words that are broken.
+// too full, words that are broken, and pictures that won't print well.
 import icons { Icon }
 import unicode
 import widgets/toasts
 import ../rules/cutting { Clash }
 import ../rules/layout { BrokenWord }
+import ../rules/picture_checks { FlawedPicture }
 import ../studio
 
 const quoted_lines = 3
 const quoted_letters = 24
 
-pub live count = studio.clashes.size + studio.crowded.size + studio.broken_words.size
+pub live flawed_pictures = picture_checks.flawed_pictures(studio.placed)
+
+pub live count =
+  studio.clashes.size + studio.crowded.size + studio.broken_words.size + @flawed_pictures.size
 
 // This is for the top of the page, since the warnings themselves may be scrolled out of sight.
 pub view WarningCount() {
@@ -49,6 +53,11 @@ pub view Warnings() {
     for broken in studio.broken_words {
       <div class="finding broken">
         <Icon name={icons.triangle_alert}/><p>{describe_break(broken)}</p>
+      </div>
+    }
+    for flawed in @flawed_pictures {
+      <div class="finding flawed">
+        <Icon name={icons.triangle_alert}/><p>{describe_flaw(flawed)}</p>
       </div>
     }
     if studio.clashes.is_empty() {
@@ -92,4 +101,14 @@ pub fn describe_break(broken: BrokenWord) -> Text {
   quote = unicode.truncate(broken.word, quoted_letters)
   "“{broken.block.name()}” on panel {broken.panel + 1} has a word that's too long for one line, "
     + "so it's broken: “{quote}”. Shorten it, or try a fold with wider panels."
+}
+
+pub fn describe_flaw(flawed: FlawedPicture) -> Text {
+  subject = "“{flawed.name}” on panel {flawed.panel + 1}"
+  match flawed.flaw {
+    :blurry(figure) => {
+      "{subject} prints at {figure.with_noun("pixel", "pixels")} to the inch, so it may look "
+        + "blurry. Make it smaller, or use a larger file."
+    }
+  }
 }

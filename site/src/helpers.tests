@@ -1,5 +1,5 @@
 import json
-import test_tabs { BrowserTab, css }
+import test_tabs { BrowserTab, css, open_tab }
 import ./rules/blocks { Block }
 import ./rules/flyer { Flyer }
 
@@ -28,4 +28,37 @@ pub fn load_deli(tab: BrowserTab) {
   deli.append(blocks.Kind.coupon.example(), 5)
   deli.append(Block(:hours, "Opening hours", body: week), 7)
   tab.store(:local, "flyer", json.encode(deli))
+}
+
+// The ticket about her own pictures begins each case with this.
+pub fn open_blank_roll() -> BrowserTab {
+  tab = open_tab("/")
+  tab.set_frame_rate(4)
+  tab.store(:local, "flyer", json.encode(Flyer(:roll)))
+  tab
+}
+
+// Chooses a file in the form of the picture block that's selected.
+pub fn choose_picture(tab: BrowserTab, name: Str, contents: [u8]) {
+  tab.add_file(name, if name.ends_with(".png") { "image/png" } else { "image/jpeg" }, contents)
+  tab.type(css("#editor input[type=file]"), name)
+}
+
+// The width and height of each of her pictures that's printed on a panel, in tenths of a millimeter.
+pub fn printed_pictures(tab: BrowserTab, number: Int) -> List<(Int, Int)> {
+  images = css(".printout [data-panel='{number}'] image")
+  if tab.count(images) == 0 { return [] }
+  tab.set_printing(true)
+  boxes = tab.bounding_boxes(images)
+  tab.set_printing(false)
+  boxes.map(box => (tenths(box.width), tenths(box.height)))
+}
+
+pub fn tenths(pixels: F64) -> Int { (pixels * 254.0 / 96.0).round().to_int_clamped(-9999, 9999) }
+
+pub fn findings(tab: BrowserTab) -> List<Text> { tab.texts(css(".finding:not(.clear) p")) }
+
+// What the toasts say, oldest first.
+pub fn messages(tab: BrowserTab) -> List<Text> {
+  tab.texts(css(".toast")).reversed().map(text => text.replace(" ×", ""))
 }

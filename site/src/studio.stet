@@ -3,12 +3,13 @@
 import storage
 import extra/undo { History }
 import widgets/toasts
-import ./rules/blocks { Block, Kind }
+import ./rules/blocks { Block, Kind, OwnPicture }
 import ./rules/cutting
 import ./rules/flyer { Flyer }
 import ./rules/folds { Fold }
 import ./rules/layout
 import ./rules/paper { Paper, Weight }
+import ./rules/picture_files { Refusal }
 import ./rules/rearranging
 import ./rules/safe_spots { Spot }
 import ./rules/samples
@@ -176,6 +177,30 @@ pub fn rewrite(id: Int, reword: fn(edit Block), is_typed: Bool = false) {
 
   if is_sure {
     apply(it => it.rewrite(id, merged), typed_block: if is_typed { id } else { none })
+  }
+}
+
+// Where a picture is to go, once its file has been read.
+pub data Aim { id: Int }
+
+// Gives none if the view was out of date.
+pub fn aim_at_block(id: Int) -> Aim? {
+  if not catch_up((seen, saved) => two_tabs.has_same_artwork(seen, saved, id)) { return none }
+  Aim { id }
+}
+
+pub fn place(own: OwnPicture, aim: Aim) {
+  @store.read_again()
+  (before, steps) = (copy @draft, copy @history)
+  var block = (before.item(aim.id) else fail Refusal.gone).block
+  block.use_own(own)
+  apply(it => it.rewrite(aim.id, block))
+
+  // A picture that's stored is still lost if the flyer that has it can't be saved.
+  if @store.has_failed {
+    @history = steps
+    save(before)
+    fail Refusal.no_room
   }
 }
 

@@ -2,6 +2,7 @@
 import json { Json }
 import ./blocks { Block }
 import ./folds { Fold }
+import ./images { Image }
 import ./paper { Paper, Weight }
 import ./sheet { Sheet }
 import ./themes { Theme }
@@ -42,6 +43,13 @@ pub fn Flyer.sheet(self) -> Sheet { Sheet { fold: @fold, paper: @paper, weight: 
 pub fn Flyer.item(self, id: Int) -> Item? { @items.first_where(item => item.id == id) }
 
 pub fn Flyer.items_on(self, panel: Int) -> List<Item> { @items.filter(item => item.panel == panel) }
+
+// Her own pictures, each once.
+pub fn Flyer.images(self) -> Set<Image> {
+  claim every image: Image { result.has(image) == any item in @items { item.block.image() == image } }
+
+  Set.of(@items.filter_map(item => item.block.image()))
+}
 
 pub spec fn Flyer.has_settings_of(self, other: Flyer) -> Bool {
   @paper == other.paper and @weight == other.weight and @theme == other.theme

@@ -1,11 +1,12 @@
 // Which of the owner's own pictures won't print as she expects.
+import ./images { Image }
 import ./layout { Placed }
 
-pub const sharp_enough = 150
+const sharp_enough = 150
 
 const inch = 254
 
-pub type Flaw = blurry(pixels_per_inch: Int)
+pub type Flaw = missing | blurry(pixels_per_inch: Int)
 
 pub data FlawedPicture { key id: Int, panel: Int, name: Text, flaw: Flaw }
 
@@ -17,8 +18,10 @@ spec fn prints_below(placed: Placed, figure: Int) -> Bool {
     and image.height * 254 < figure * area.height
 }
 
-fn flaw_of(placed: Placed) -> Flaw? {
-  claim (result is some(:blurry(_))) == prints_below(placed, 150)
+fn flaw_of(placed: Placed, missing: Set<Image>) -> Flaw? {
+  spec is_missing = placed.block.image() is some(image) and missing.has(image)
+  claim (result is some(:missing)) == is_missing
+  claim (result is some(:blurry(_))) == (prints_below(placed, 150) and not is_missing)
 
   // The figure is rounded down.
   claim if result is some(:blurry(figure)) {
@@ -26,6 +29,7 @@ fn flaw_of(placed: Placed) -> Flaw? {
   }
 
   image = try placed.block.image()
+  if missing.has(image) { return :missing }
   area = try placed.picture_area()
   if area.width == 0 or area.height == 0 { return none }
 
@@ -34,14 +38,14 @@ fn flaw_of(placed: Placed) -> Flaw? {
   if figure < sharp_enough { :blurry(figure) } else { none }
 }
 
-pub fn flawed_pictures(all: [Placed]) -> List<FlawedPicture> {
+pub fn flawed_pictures(all: [Placed], missing: Set<Image>) -> List<FlawedPicture> {
   claim result.map(found => (found.id, found.panel, some(found.flaw)))
     == all
-      .filter(placed => flaw_of(placed) is not none)
-      .map(placed => (placed.id, placed.panel, flaw_of(placed)))
+      .filter(placed => flaw_of(placed, missing) is not none)
+      .map(placed => (placed.id, placed.panel, flaw_of(placed, missing)))
 
   all.filter_map(placed => {
-    flaw = try flaw_of(placed)
+    flaw = try flaw_of(placed, missing)
     FlawedPicture { id: placed.id, panel: placed.panel, name: placed.block.name(), flaw }
   })
 }

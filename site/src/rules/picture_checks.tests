@@ -6,7 +6,7 @@ import ./helpers { photo }
 fn flaws(fold: Fold, contents: [Block]) -> List<Flaw> {
   var card = Flyer(fold)
   for block in contents { card.append(block, 1) }
-  flawed_pictures(layout.lay_out(card)).map(found => found.flaw)
+  flawed_pictures(layout.lay_out(card), Set()).map(found => found.flaw)
 }
 
 test "blur goes by the size that a picture prints at" {
@@ -31,4 +31,12 @@ test "a sliver is judged by its long side, and a single pixel is 0 to the inch" 
 test "a picture that has shrunk to nothing isn't blurry" {
   wall = Block(:hours, body: "a\n".repeat(750))
   expect flaws(:half, [photo(1, 1), wall, wall, wall]) == []
+}
+
+test "each block whose picture is missing is listed, and not as blurry" {
+  var card = Flyer(:half)
+  for panel, block in [photo(6, 4), photo(2400, 1600), photo(6, 4)] { card.append(block, panel) }
+  missing = Set.of([photo(6, 4)].filter_map(block => block.image()))
+  expect flawed_pictures(layout.lay_out(card), missing).map(found => (found.panel, found.flaw))
+    == [(0, :missing), (2, :missing)]
 }

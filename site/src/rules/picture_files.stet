@@ -8,7 +8,8 @@ const most_pixels = 50_000_000
 const png_signature: [u8] = [0x89, 'P', 'N', 'G', 0x0d, 0x0a, 0x1a, 0x0a]
 const jpeg_signature: [u8] = [0xff, 0xd8, 0xff]
 
-pub type Refusal = not_a_picture | too_many_bytes | too_many_pixels | unreadable
+// Why a file wasn't taken. It's `gone` if there's no longer anywhere to put it.
+pub type Refusal = not_a_picture | too_many_bytes | too_many_pixels | unreadable | no_room | gone
 
 pub table Format | media_type: Str {
   png            | "image/png"

@@ -44,6 +44,12 @@ pub fn is_untouched(seen: Flyer, saved: Flyer, id: Int) -> Bool {
   is_same_block(seen, saved, id) and saved.item(id)?.block == seen.item(id)?.block
 }
 
+// A block gets a new picture only if she has seen the one that it has.
+pub fn has_same_artwork(seen: Flyer, saved: Flyer, id: Int) -> Bool {
+  is_same_block(seen, saved, id)
+    and saved.item(id).map(item => artwork(item.block)) == seen.item(id).map(item => artwork(item.block))
+}
+
 // Whether a panel is still on the same flyer, in the same fold and with the same blocks on it.
 pub fn is_same_panel(seen: Flyer, saved: Flyer, panel: Int) -> Bool {
   claim if result {

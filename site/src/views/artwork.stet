@@ -1,8 +1,10 @@
 // Draws what's printed. These views go inside an <svg> whose units are tenths of a millimeter.
 import icons { Icon }
+import ../pictures
 import ../rules/area { Area }
 import ../rules/blocks { Motif }
 import ../rules/flyer { cover }
+import ../rules/images { Image }
 import ../rules/layout { Placed }
 import ../studio
 
@@ -29,7 +31,10 @@ pub view BlockArt(placed: Placed) {
 
   <g>
     if placed.block.kind == :coupon { <CutLine bounds={bounds}/> }
-    if placed.block.kind == :picture { <Picture motif={placed.block.motif} bounds={bounds}/> }
+    if placed.block.is_drawing() { <Picture motif={placed.block.motif} bounds={bounds}/> }
+    if placed.block.image() is some(image) and placed.picture_area() is some(area) {
+      <OwnPicture image={image} bounds={Area { ..area, x: area.x - placed.frame.x, y: area.y - placed.frame.y }}/>
+    }
     for at, bar in placed.art.bars key at {
       <Rectangle bounds={bar.area} rx="14" class="tone-{bar.tone.name}"/>
     }
@@ -58,6 +63,15 @@ view CutLine(bounds: Area) {
     <rect class="tone-reversed" x="-6" width="56" height="44" rx="22"/>
     <Icon name={icons.scissors} width="44" height="44"/>
   </g>
+}
+
+// The browser fits it whole inside its bounds. It's blank while it's loading or missing.
+view OwnPicture(image: Image, bounds: Area) {
+  live address = pictures.address_of(image)
+
+  if @address is some(href) {
+    <image href={href} x={bounds.x} y={bounds.y} width={bounds.width} height={bounds.height}/>
+  }
 }
 
 // A medallion, which is designed in a square of 100 around the origin.

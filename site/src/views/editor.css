@@ -1,5 +1,9 @@
 section { --gap: 0.7rem; outline: none }
 
+.file-name { margin: 0; font-size: 0.85rem; overflow-wrap: anywhere }
+.sizes { display: flex; width: 100% }
+.sizes button { flex: 1 }
+
 .motifs { display: grid; grid-template-columns: repeat(4, 1fr); gap: 0.4rem }
 .motifs button { height: 2.75rem }
 .motifs :global(svg) { width: 1.4rem; height: 1.4rem }

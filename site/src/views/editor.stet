@@ -1,11 +1,14 @@
 // The form for the block that's selected.
 import icons { Icon }
+import uploads
 import ../opening
 import ../rules/blocks { Kind, Motif }
 import ../rules/flyer { Item }
+import ../rules/images { PictureSize }
 import ../rules/limits
 import ../studio
 import ./artwork { drawing_of }
+import ./picture_intake
 import ./text_field { TextField }
 
 // Selects a block and moves the focus to its form, for someone who is using the keys.
@@ -45,7 +48,7 @@ pub view Editor(item: Item) {
       </button>
       <button class="small" on.click={close(item.id)}>"Done"</button>
     </header>
-    if item.block.kind == :picture { <Motifs item={item}/> } else { <Words item={item}/> }
+    if item.block.kind == :picture { <Artwork item={item}/> } else { <Words item={item}/> }
     <label class="inline">
       "Panel"
       <select value={item.panel} on.change={send_to(value)}>
@@ -101,6 +104,10 @@ view Words(item: Item) {
       on.enter={studio.rewrite(item.id, it => it.detail = value, is_typed: true)}
     />
   }
+  <Essential item={item}/>
+}
+
+view Essential(item: Item) {
   <label>
     <input
       type="checkbox"
@@ -112,13 +119,38 @@ view Words(item: Item) {
   </label>
 }
 
+view Artwork(item: Item) {
+  <uploads.FileButton
+    accept="image/png,image/jpeg"
+    multiple={false}
+    on.files={picture_intake.choose(value, item.id)}
+  >
+    <Icon name={icons.image_up}/>"Use my own picture"
+  </uploads.FileButton>
+  if not item.block.is_drawing() {
+    <p class="file-name muted">{item.block.name()}</p>
+    <div class="segmented sizes" role="group" aria-label="Size">
+      for size in PictureSize.all key size {
+        <button
+          aria-pressed={size == item.block.size}
+          on.click={studio.rewrite(item.id, it => it.size = size)}
+        >
+          {size.label}
+        </button>
+      }
+    </div>
+    <Essential item={item}/>
+  }
+  <Motifs item={item}/>
+}
+
 view Motifs(item: Item) {
   <div class="motifs" role="group" aria-label="Drawing">
     for motif in Motif.all key motif {
       <button
         aria-label={motif.name}
-        aria-pressed={motif == item.block.motif}
-        on.click={studio.rewrite(item.id, it => it.motif = motif)}
+        aria-pressed={item.block.is_drawing() and motif == item.block.motif}
+        on.click={studio.rewrite(item.id, it => it.use_drawing(motif))}
       >
         <Icon name={drawing_of(motif)}/>
       </button>

@@ -1,6 +1,6 @@
 import json
 import test_tabs { BrowserTab, css, open_tab }
-import ../helpers { load_deli }
+import ../helpers { load_deli, tenths }
 import ../rules/area { Area }
 import ../rules/blocks { Block }
 import ../rules/flyer { Flyer }
@@ -61,8 +61,6 @@ table true_creases(fold: Fold, size: Paper) -> List<List<Int>> {
   :gate   | :letter => [[688, 2106, 1397], [683, 2111, 1397], [678, 2116, 1397]]
   :gate   | :legal  => [[879, 2677, 1778], [874, 2682, 1778], [869, 2687, 1778]]
 }
-
-fn tenths(pixels: F64) -> Int { (pixels * 254.0 / 96.0).round().to_int_clamped(-9999, 9999) }
 
 // Where the browser draws each match, measured from the top left corner of its page.
 fn printed(tab: BrowserTab, side: Str, selector: Str) -> List<Area> {

@@ -3,6 +3,7 @@
 import icons { Icon }
 import unicode
 import widgets/toasts
+import ../pictures
 import ../rules/cutting { Clash }
 import ../rules/layout { BrokenWord }
 import ../rules/picture_checks { FlawedPicture }
@@ -11,7 +12,7 @@ import ../studio
 const quoted_lines = 3
 const quoted_letters = 24
 
-pub live flawed_pictures = picture_checks.flawed_pictures(studio.placed)
+pub live flawed_pictures = picture_checks.flawed_pictures(studio.placed, pictures.missing)
 
 pub live count =
   studio.clashes.size + studio.crowded.size + studio.broken_words.size + @flawed_pictures.size
@@ -106,6 +107,7 @@ pub fn describe_break(broken: BrokenWord) -> Text {
 pub fn describe_flaw(flawed: FlawedPicture) -> Text {
   subject = "“{flawed.name}” on panel {flawed.panel + 1}"
   match flawed.flaw {
+    :missing => "{subject} is missing or damaged, so it prints blank. Choose its file again."
     :blurry(figure) => {
       "{subject} prints at {figure.with_noun("pixel", "pixels")} to the inch, so it may look "
         + "blurry. Make it smaller, or use a larger file."

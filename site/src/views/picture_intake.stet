@@ -1,0 +1,38 @@
+// Takes in the picture files that the owner chooses, and tells her why if one is refused.
+import widgets/toasts
+import ../picture_copies
+import ../pictures
+import ../rules/blocks { OwnPicture }
+import ../rules/picture_files { Refusal }
+import ../studio { Aim }
+
+pub fn choose(files: [File], id: Int) {
+  aim = studio.aim_at_block(id) else return
+  for file in files { take_in(file, aim) }
+}
+
+action take_in(file: File, aim: Aim) {
+  queue if running
+
+  file_name = Files.name(file)
+  {
+    arrival = await picture_copies.from_chosen(file)
+    own = OwnPicture { file_name: copy file_name, image: copy arrival.image }
+    await pictures.keep([arrival], () => studio.place(own, aim))
+  } catch refusal {
+    toasts.show(
+      "“{file_name}” wasn't used, because {reason_for(refusal)}.",
+      kind: :error,
+      duration: 9s,
+    )
+  }
+}
+
+table reason_for(refusal: Refusal) -> Str {
+  :not_a_picture   => "it isn't a PNG or JPEG picture"
+  :too_many_bytes  => "it's larger than 20 MB"
+  :too_many_pixels => "it has more than 50 million pixels"
+  :unreadable      => "it's damaged, or the browser can't read it"
+  :no_room         => "the browser has no room to keep it"
+  :gone            => "the block that you chose has gone"
+}

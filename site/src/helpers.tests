@@ -44,7 +44,8 @@ pub fn choose_picture(tab: BrowserTab, name: Str, contents: [u8]) {
   tab.type(css("#editor input[type=file]"), name)
 }
 
-// The width and height of each of her pictures that's printed on a panel, in tenths of a millimeter.
+// The width and height of each of her pictures that's printed on a panel, in tenths of a
+// millimeter.
 pub fn printed_pictures(tab: BrowserTab, number: Int) -> List<(Int, Int)> {
   images = css(".printout [data-panel='{number}'] image")
   if tab.count(images) == 0 { return [] }
@@ -61,4 +62,9 @@ pub fn findings(tab: BrowserTab) -> List<Text> { tab.texts(css(".finding:not(.cl
 // What the toasts say, oldest first.
 pub fn messages(tab: BrowserTab) -> List<Text> {
   tab.texts(css(".toast")).reversed().map(text => text.replace(" ×", ""))
+}
+
+pub fn drop_picture(tab: BrowserTab, name: Str, contents: [u8], number: Int) {
+  tab.add_file(name, "image/png", contents)
+  tab.drop_files(paper(number), [name])
 }

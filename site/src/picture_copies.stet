@@ -18,7 +18,8 @@ pub fn from_chosen(file: File) -> PictureCopy {
   on_exit(() => bitmap.close())
 
   (width, height) = picture_files.kept_size(bitmap.width, bitmap.height)
-  is_fit_to_keep = (width, height) == (bitmap.width, bitmap.height) and not picture_files.may_move(bytes)
+  is_fit_to_keep =
+    (width, height) == (bitmap.width, bitmap.height) and not picture_files.may_move(bytes)
   kept = if is_fit_to_keep { bytes } else { await redraw(bitmap, width, height, format) }
   copy_of(Image { digest: digest_of(kept), width, height }, kept, format)
 }

@@ -20,7 +20,13 @@ import ./rules/two_tabs
 live store = storage.slot("flyer", samples.bakery(), on.outside_change: follow_other_tab())
 live shelf_store = storage.slot("shelf", List<Flyer>())
 
-var history = History<Flyer>.new(max_steps: 200)
+// Each flyer that comes onto the page gets a number, which it keeps through edits and Undo.
+var flyers_seen = 0
+var flyer_number = 0
+
+data Version { flyer_number: Int, card: Flyer }
+
+var history = History<Version>.new(max_steps: 200)
 
 // The block that's being typed in. All of that typing is one step to undo.
 var typing_in: Int? = none
@@ -48,6 +54,13 @@ pub fn select(id: Int?) {
   @typing_in = none
 }
 
+fn current_version() -> Version { Version { flyer_number: @flyer_number, card: @draft } }
+
+fn number_new_flyer() {
+  @flyers_seen += 1
+  @flyer_number = @flyers_seen
+}
+
 fn save(card: Flyer) {
   @store.set(card)
   @last_shown = card
@@ -61,6 +74,7 @@ fn follow_other_tab() {
     select(none)
   }
 
+  if not two_tabs.is_same_flyer(@last_shown, @draft) { number_new_flyer() }
   @last_shown = @draft
 }
 
@@ -90,27 +104,28 @@ fn apply(make_change: fn(edit Flyer), typed_block: Int? = none) {
   var changed = copy @draft
   make_change(edit changed)
   if changed == @draft { return }
-  if typed_block is none or typed_block != @typing_in { @history.record(@draft) }
+  if typed_block is none or typed_block != @typing_in { @history.record(current_version()) }
   @typing_in = typed_block
   save(changed)
 }
 
 pub fn step_back() {
   if not catch_up((_, _) => false) { return }
-  var version = copy @draft
+  var version = current_version()
   if @history.undo(edit version) { restore(version) }
   @typing_in = none
 }
 
 pub fn step_forward() {
   if not catch_up((_, _) => false) { return }
-  var version = copy @draft
+  var version = current_version()
   if @history.redo(edit version) { restore(version) }
 }
 
-fn restore(version: Flyer) {
+fn restore(version: Version) {
+  @flyer_number = version.flyer_number
   var restored = copy @draft
-  restored.restore(version)
+  restored.restore(version.card)
   save(restored)
 }
 
@@ -181,20 +196,36 @@ pub fn rewrite(id: Int, reword: fn(edit Block), is_typed: Bool = false) {
 }
 
 // Where a picture is to go, once its file has been read.
-pub data Aim { id: Int }
+pub type Target = block(id: Int) | panel(number: Int, fold: Fold)
+pub data Aim { flyer_number: Int, target: Target }
 
-// Gives none if the view was out of date.
+// These two give none if the view was out of date.
 pub fn aim_at_block(id: Int) -> Aim? {
   if not catch_up((seen, saved) => two_tabs.has_same_artwork(seen, saved, id)) { return none }
-  Aim { id }
+  Aim { flyer_number: @flyer_number, target: :block(id) }
+}
+
+pub fn aim_at_panel(panel: Int) -> Aim? {
+  if not catch_up((seen, saved) => two_tabs.is_same_panel(seen, saved, panel)) { return none }
+  Aim { flyer_number: @flyer_number, target: :panel(panel, @draft.fold) }
 }
 
 pub fn place(own: OwnPicture, aim: Aim) {
   @store.read_again()
+  if aim.flyer_number != @flyer_number { fail Refusal.gone }
+
   (before, steps) = (copy @draft, copy @history)
-  var block = (before.item(aim.id) else fail Refusal.gone).block
-  block.use_own(own)
-  apply(it => it.rewrite(aim.id, block))
+  match aim.target {
+    :block(id) => {
+      var block = (before.item(id) else fail Refusal.gone).block
+      block.use_own(own)
+      apply(it => it.rewrite(id, block))
+    }
+    :panel(number, fold) => {
+      if fold != before.fold { fail Refusal.gone }
+      apply(it => it.append(blocks.own_picture(own), number))
+    }
+  }
 
   // A picture that's stored is still lost if the flyer that has it can't be saved.
   if @store.has_failed {
@@ -215,6 +246,7 @@ pub fn open(other: Flyer) {
   }
 
   change(it => it.replace_with(other))
+  number_new_flyer()
   select(none)
 }
 

@@ -46,7 +46,9 @@ pub fn Flyer.items_on(self, panel: Int) -> List<Item> { @items.filter(item => it
 
 // Her own pictures, each once.
 pub fn Flyer.images(self) -> Set<Image> {
-  claim every image: Image { result.has(image) == any item in @items { item.block.image() == image } }
+  claim every image: Image {
+    result.has(image) == any item in @items { item.block.image() == image }
+  }
 
   Set.of(@items.filter_map(item => item.block.image()))
 }

@@ -47,7 +47,8 @@ pub fn is_untouched(seen: Flyer, saved: Flyer, id: Int) -> Bool {
 // A block gets a new picture only if she has seen the one that it has.
 pub fn has_same_artwork(seen: Flyer, saved: Flyer, id: Int) -> Bool {
   is_same_block(seen, saved, id)
-    and saved.item(id).map(item => artwork(item.block)) == seen.item(id).map(item => artwork(item.block))
+    and saved.item(id).map(item => artwork(item.block))
+      == seen.item(id).map(item => artwork(item.block))
 }
 
 // Whether a panel is still on the same flyer, in the same fold and with the same blocks on it.
@@ -60,6 +61,13 @@ pub fn is_same_panel(seen: Flyer, saved: Flyer, panel: Int) -> Bool {
     and ids_on(saved, panel) == ids_on(seen, panel)
     and ids_on(seen, panel).all(id => is_same_block(seen, saved, id))
     and (seen.items.is_empty() or seen.items.any(item => is_same_block(seen, saved, item.id)))
+}
+
+// Whether it's still the same flyer. A blank one has nothing to be known by, so it's taken to be
+// the same until it has more than a first block.
+pub fn is_same_flyer(seen: Flyer, saved: Flyer) -> Bool {
+  if seen.items.is_empty() { return saved.items.size <= 1 }
+  seen.items.any(item => is_same_block(seen, saved, item.id))
 }
 
 fn ids_on(card: Flyer, panel: Int) -> List<Int> { card.items_on(panel).map(item => item.id) }

@@ -67,3 +67,11 @@ test "a new picture merges with a new size, but not with another picture or a dr
   expect merge(seen, hers, photo(2, 2)) is none
   expect merge(blocks.picture(:shop), blocks.picture(:cake), hers) is none
 }
+
+test "a flyer is still known after any one edit, but not once it's replaced" (step: Edit) {
+  var saved = edited([step])
+  expect is_same_flyer(four_notes(), saved)
+  saved.replace_with(four_notes())
+  expect not is_same_flyer(four_notes(), saved) and not is_same_flyer(Flyer(:half), saved)
+  expect is_same_flyer(Flyer(:half), lettered(:half, ["a"]))
+}

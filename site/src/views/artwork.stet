@@ -33,7 +33,10 @@ pub view BlockArt(placed: Placed) {
     if placed.block.kind == :coupon { <CutLine bounds={bounds}/> }
     if placed.block.is_drawing() { <Picture motif={placed.block.motif} bounds={bounds}/> }
     if placed.block.image() is some(image) and placed.picture_area() is some(area) {
-      <OwnPicture image={image} bounds={Area { ..area, x: area.x - placed.frame.x, y: area.y - placed.frame.y }}/>
+      <OwnPicture
+        image={image}
+        bounds={Area { ..area, x: area.x - placed.frame.x, y: area.y - placed.frame.y }}
+      />
     }
     for at, bar in placed.art.bars key at {
       <Rectangle bounds={bar.area} rx="14" class="tone-{bar.tone.name}"/>

@@ -1,4 +1,4 @@
-// Takes in the picture files that the owner chooses, and tells her why if one is refused.
+// Takes in the picture files that the owner chooses or drops, and tells her why if one is refused.
 import widgets/toasts
 import ../picture_copies
 import ../pictures
@@ -8,6 +8,11 @@ import ../studio { Aim }
 
 pub fn choose(files: [File], id: Int) {
   aim = studio.aim_at_block(id) else return
+  for file in files { take_in(file, aim) }
+}
+
+pub fn drop(files: [File], panel: Int) {
+  aim = studio.aim_at_panel(panel) else return
   for file in files { take_in(file, aim) }
 }
 
@@ -34,5 +39,5 @@ table reason_for(refusal: Refusal) -> Str {
   :too_many_pixels => "it has more than 50 million pixels"
   :unreadable      => "it's damaged, or the browser can't read it"
   :no_room         => "the browser has no room to keep it"
-  :gone            => "the block that you chose has gone"
+  :gone            => "the block or panel that you chose has gone"
 }

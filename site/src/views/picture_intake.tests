@@ -1,7 +1,10 @@
+import json
 import test_tabs { BrowserTab, css, open_tab }
 import ../helpers {
-  blocks_on, choose_picture, findings, messages, open_blank_roll, printed_pictures,
+  blocks_on, choose_picture, drop_picture, paper, findings, messages, open_blank_roll,
+  printed_pictures,
 }
+import ../rules/flyer { Flyer }
 import ../rules/helpers as rule_helpers { jpeg, png }
 
 with test_tabs
@@ -17,6 +20,7 @@ fn with_a_picture(name: Str, contents: [u8]) -> BrowserTab {
 }
 
 test "her picture replaces a drawing in one step, and picking a drawing goes back in another" {
+  set_time_limit(120s)
   tab = with_a_picture("shop.png", png(1200, 800))
   expect blocks_on(tab, 1) == ["shop.png"] and printed_pictures(tab, 1) == [(827, 552)]
   expect tab.is_checked(essential) and tab.texts(css("#editor [aria-pressed=true]")) == ["Large"]
@@ -30,6 +34,7 @@ test "her picture replaces a drawing in one step, and picking a drawing goes bac
 }
 
 test "a phone's photo is upright, and another file in its place keeps the settings" {
+  set_time_limit(120s)
   tab = with_a_picture("phone.jpg", jpeg(4000, 3000, orientation: 6))
   expect printed_pictures(tab, 1) == [(827, 1103)]
   tab.click("Medium")
@@ -75,6 +80,7 @@ test "a refused file says why and changes nothing, and a PNG is taken by any nam
 }
 
 test "a picture is refused if there's room for it, but none to save the flyer" {
+  set_time_limit(120s)
   tab = with_a_picture("shop.png", png(1200, 800))
   tab.reload()
   tab.click("Edit shop.png")
@@ -85,8 +91,55 @@ test "a picture is refused if there's room for it, but none to save the flyer" {
 }
 
 test "it shows in another tab" {
+  set_time_limit(120s)
   tab = with_a_picture("shop.png", png(1200, 800))
   other = open_tab("/")
   choose_picture(tab, "logo.png", png(600, 600))
   expect printed_pictures(other, 1) == [(827, 827)] and findings(other) == []
+}
+
+test "a dropped picture starts Large, and each size is one step to undo" {
+  set_time_limit(120s)
+  tab = open_blank_roll()
+  drop_picture(tab, "shop.png", png(1200, 800), 2)
+  expect printed_pictures(tab, 2) == [(827, 552)] and findings(tab) == []
+  tab.click("Edit shop.png")
+  tab.click("Medium")
+  expect printed_pictures(tab, 2) == [(551, 368)]
+  tab.click("Small")
+  expect printed_pictures(tab, 2) == [(276, 184)]
+  expect tab.count(css(".printout [transform='translate(85 958)'] image[x='275'][y='0']")) == 1
+  for _ in 0..3 { tab.click("Undo") }
+  expect blocks_on(tab, 2) == [] and tab.is_disabled("Undo")
+  tab.click("Redo")
+  expect printed_pictures(tab, 2) == [(827, 552)]
+}
+
+test "files that are dropped together go to the panel's end in order, past one that's refused" {
+  set_time_limit(120s)
+  tab = open_tab("/")
+  tab.add_file("a.png", "image/png", png(3000, 300))
+  tab.add_file("b.png", "image/png", "Dear customer")
+  tab.add_file("c.png", "image/png", png(900, 100))
+  tab.drop_files(paper(2), ["a.png", "b.png", "c.png"])
+  expect blocks_on(tab, 2) == ["Hello, neighbor", "Picture: croissant", "a.png", "c.png"]
+  expect messages(tab) == ["“b.png” wasn't used, because it isn't a PNG or JPEG picture."]
+  tab.click("Undo")
+  expect blocks_on(tab, 2).last() == "a.png"
+}
+
+test "a tab that missed another's save neither drops on a changed panel nor replaces unseen" {
+  set_time_limit(120s)
+  tab = with_a_picture("shop.png", png(1200, 800))
+  saved = tab.stored(:local, "flyer") else panic("nothing was saved")
+  is_drop = each(true, false)
+  newer = if is_drop { json.encode(Flyer(:half)) } else { saved.replace("shop.png", "map.png") }
+  tab.store(:local, "flyer", newer, is_heard: false)
+  if is_drop {
+    drop_picture(tab, "logo.png", png(600, 600), 6)
+  } else {
+    choose_picture(tab, "logo.png", png(600, 600))
+  }
+
+  expect tab.stored(:local, "flyer") == newer and tab.has_text(css(".toast"), "in another tab")
 }

@@ -25,7 +25,7 @@ h3 {
 }
 
 .overlay { position: absolute; inset: 0; width: 100%; height: 100%; pointer-events: none }
-.aimed { z-index: 1; outline: 3px solid var(--selection) }
+.aimed, .panel > :global(.dropping) > .paper { z-index: 1; outline: 3px solid var(--selection) }
 
 .vacant {
   position: absolute;
@@ -91,10 +91,14 @@ h3 {
 
 .paper :global(li:is(:hover, :focus-within) > button) { opacity: 1 }
 
-.block { height: 100%; border-radius: 2px; outline-offset: 3px; cursor: grab }
+.block { position: relative; height: 100%; border-radius: 2px; outline-offset: 3px; cursor: grab }
+.block.missing { outline: 1px dashed var(--alarm) }
 .block:hover { outline: 1px dashed var(--selection) }
 .block[aria-current="true"], .block:focus-visible { outline: 2px solid var(--selection) }
 .block > svg { display: block; width: 100%; max-height: 100%; overflow: visible }
+
+/* A picture may be too thin to point at. */
+.block::before { content: ""; position: absolute; inset: min(0px, 50% - 5px) 0 }
 
 /* Here a block's form covers the lower half of the window. */
 @media (max-width: 62rem) {

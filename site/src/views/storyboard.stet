@@ -1,6 +1,8 @@
 // The panels in the order that a customer discovers them, with blocks to drag between them.
+import uploads
 import extra/sortable
 import ../opening
+import ../pictures
 import ../rules/flyer { cover }
 import ../rules/folding
 import ../rules/layout { Placed }
@@ -8,6 +10,7 @@ import ../studio
 import ./artwork { BlockArt }
 import ./cut_shadows { CutShadows }
 import ./editor
+import ./picture_intake
 import ./tray
 
 live columns = List.filled_by(studio.sheet.fold.panel_count(), panel => {
@@ -52,26 +55,28 @@ view PanelCard(board: sortable.board<Placed, Int>, number: Size, name: Str) {
   }
 
   <div class="panel" style.--width={@bounds.width} style.--between={@gap}>
-    <div
-      class="paper"
-      class.aimed={tray.target?.panel == number}
-      data-paper={number + 1}
-      style.--ground={@colors.ground}
-      style.--ink={@colors.ink}
-      style.--accent-ink={@colors.accent}
-    >
-      <sortable.Column board={board} index={number} label="Panel {number + 1}, {name}">
-        view row(placed) { <BlockCard placed={placed}/> }
-      </sortable.Column>
-      <svg
-        class="overlay"
-        viewBox="{@bounds.x} 0 {@bounds.width} {@bounds.height}"
-        aria-hidden="true"
+    <uploads.DropZone on.files={picture_intake.drop(value, number)}>
+      <div
+        class="paper"
+        class.aimed={tray.target?.panel == number}
+        data-paper={number + 1}
+        style.--ground={@colors.ground}
+        style.--ink={@colors.ink}
+        style.--accent-ink={@colors.accent}
       >
-        <CutShadows side={studio.sheet.fold.panels()[number].side}/>
-      </svg>
-      if board.rows(number).is_empty() { <p class="vacant">"Drop a block here"</p> }
-    </div>
+        <sortable.Column board={board} index={number} label="Panel {number + 1}, {name}">
+          view row(placed) { <BlockCard placed={placed}/> }
+        </sortable.Column>
+        <svg
+          class="overlay"
+          viewBox="{@bounds.x} 0 {@bounds.width} {@bounds.height}"
+          aria-hidden="true"
+        >
+          <CutShadows side={studio.sheet.fold.panels()[number].side}/>
+        </svg>
+        if board.rows(number).is_empty() { <p class="vacant">"Drop a block here"</p> }
+      </div>
+    </uploads.DropZone>
     <p class="name"><span class="panel-number">"{number + 1}"</span>" {name}"</p>
   </div>
 }
@@ -79,6 +84,7 @@ view PanelCard(board: sortable.board<Placed, Int>, number: Size, name: Str) {
 view BlockCard(placed: Placed) {
   <div
     class="block"
+    class.missing={placed.block.image() is some(image) and pictures.missing.has(image)}
     id="block-{placed.id}"
     role="button"
     tabindex="0"

@@ -1,9 +1,11 @@
 import json
 import test_tabs { css, open_tab }
-import ../helpers { blocks_on, load_deli, send }
+import ../helpers {
+  blocks_on, drop_picture, findings, load_deli, open_blank_roll, printed_pictures, send,
+}
 import ../rules/blocks { Block }
 import ../rules/flyer { Flyer }
-import ../rules/helpers as rule_helpers { photo }
+import ../rules/helpers as rule_helpers { photo, png }
 
 with test_tabs
 
@@ -195,4 +197,42 @@ test "a picture that two coupons cut into has two warnings, and is marked once" 
   ]
   expect tab.count(css("[data-paper='5'] .lost[width='806'][height='538']")) == 1
   expect tab.count(css(".printout .lost")) == 0
+}
+
+test "a warning of blur follows the fold and the size, and the print dialog repeats it" {
+  set_time_limit(120s)
+  tab = open_blank_roll()
+  drop_picture(tab, "logo.png", png(600, 400), 2)
+  expect findings(tab) == []
+  tab.click("Half fold")
+  blur = "“logo.png” on panel 2 prints at 115 pixels to the inch, so it may look blurry. "
+    + "Make it smaller, or use a larger file."
+  expect printed_pictures(tab, 2) == [(1315, 877)]
+  expect findings(tab) == [blur] and tab.is_visible("1 warning")
+  tab.click("Print…")
+  expect tab.texts(css(".reminders li")) == [blur] and tab.is_enabled("Print anyway")
+  tab.click("Cancel")
+  tab.click("Edit logo.png")
+  tab.click("Medium")
+  expect findings(tab) == []
+}
+
+test "a coupon behind her map brings a warning, which either button clears, and a drawing none" {
+  set_time_limit(120s)
+  tab = open_blank_roll()
+  tab.click("Add coupon")
+  send(tab, "10% off", "3. Flap")
+  drop_picture(tab, "map.png", png(1200, 800), 5)
+  cut = "Cutting out “10% off” cuts into “map.png” on panel 5."
+  expect findings(tab) == [cut] and tab.count(css("[data-paper='5'] .lost")) == 1
+  tab.click("It's not essential")
+  expect findings(tab) == [] and tab.count(css(".lost")) == 0
+  tab.click("Undo")
+  expect findings(tab) == [cut]
+  tab.click("Move the coupon")
+  expect findings(tab) == [] and blocks_on(tab, 5) == ["map.png"]
+  tab.click("Undo")
+  tab.click("Edit map.png")
+  tab.click("cake")
+  expect findings(tab) == [] and blocks_on(tab, 3) == ["10% off"]
 }

@@ -25,6 +25,17 @@ task follow_flyer {
 
 pub fn address_of(image: Image) -> Url? { @copies.get(image)?.address }
 
+// The bytes of each of these that isn't missing.
+pub fn bytes_of(images: Set<Image>) -> List<(Image, List<u8>)> {
+  var found = List<(Image, List<u8>)>()
+  for image in images {
+    held = @copies.get(image) else (await read_stored(image)) else continue
+    found.push((image, (await Files.read_bytes(held.file)) else continue))
+  }
+
+  found
+}
+
 fn key_of(image: Image) -> Text { "{folder}{image.digest}" }
 
 fn hold(held: PictureCopy) {

@@ -1,11 +1,13 @@
 // Starting another flyer, going back to an earlier one, and keeping one in a file.
 import browser
 import icons { Icon }
-import json
 import uploads
 import widgets/menus
 import widgets/toasts
+import ../picture_copies { PictureCopy }
+import ../pictures
 import ../rules/flyer { Flyer }
+import ../rules/flyer_file
 import ../rules/samples
 import ../rules/shelf
 import ../studio
@@ -22,18 +24,32 @@ fn reopen(saved: Flyer) {
   toasts.show("The flyer is open. {way_back}")
 }
 
-fn download() {
-  Files.download(File([json.encode(studio.draft)], "flyer.json"))
+action download() {
+  queue if running
+
+  card = studio.draft
+  contents = flyer_file.Contents { flyer: card, pictures: await pictures.bytes_of(card.images()) }
+  Files.download(File([flyer_file.write(contents)], "flyer.json"))
 }
 
 action open_file(file: File) {
   queue if running
 
   text = (await Files.read_text(file)) else ""
-  if json.try_decode<Flyer>(text) is some(saved) {
-    reopen(saved)
-  } else {
+  contents = flyer_file.read(text) else {
     toasts.show("That file isn't a flyer from this page.", kind: :error)
+    return
+  }
+
+  // One that's damaged is left out, and its block will have a warning.
+  var arrivals = List<PictureCopy>()
+  for (image, bytes) in contents.pictures {
+    arrivals.push((await picture_copies.from_kept(image, bytes)) else continue)
+  }
+
+  await pictures.keep(arrivals, () => reopen(contents.flyer)) catch _ {
+    reason = "the browser has no room to keep its pictures"
+    toasts.show("That flyer wasn't opened, because {reason}.", kind: :error, duration: 9s)
   }
 }
 

@@ -1,5 +1,6 @@
 // The bytes of the owner's own pictures, which are stored in the browser beside the flyer.
 import storage
+import widgets/toasts
 import ./picture_copies { PictureCopy }
 import ./rules/images { Image }
 import ./rules/picture_files { Refusal }
@@ -7,6 +8,7 @@ import ./studio
 
 const folder = "picture/"
 
+// Every picture that this tab has shown, so that Undo never depends on what's stored.
 var copies = Map<Image, PictureCopy>()
 
 // Those that were looked for, and found to be gone or damaged.
@@ -21,6 +23,14 @@ task follow_flyer {
   restart on @wanted
 
   load()
+  store_again()
+}
+
+task free_on_each_visit {
+  await until not load.running
+  for (key, file) in (await Storage.files(folder)) else [] {
+    await free_if_unused(key[folder.size..], file)
+  }
 }
 
 pub fn address_of(image: Image) -> Url? { @copies.get(image)?.address }
@@ -36,7 +46,7 @@ pub fn bytes_of(images: Set<Image>) -> List<(Image, List<u8>)> {
   found
 }
 
-fn key_of(image: Image) -> Text { "{folder}{image.digest}" }
+fn key_of(digest: Str) -> Text { "{folder}{digest}" }
 
 fn hold(held: PictureCopy) {
   @copies[held.image] = held
@@ -44,7 +54,7 @@ fn hold(held: PictureCopy) {
 }
 
 fn read_stored(image: Image) -> PictureCopy? {
-  :found(file) = await Storage.get_file(key_of(image)) else return none
+  :found(file) = await Storage.get_file(key_of(image.digest)) else return none
   await picture_copies.from_kept(image, try await Files.read_bytes(file))
 }
 
@@ -61,19 +71,45 @@ action load() {
   }
 }
 
+// Another tab's visit frees the pictures that only this tab's Undo or Redo could bring back.
+action store_again() {
+  queue if running
+
+  for image in @wanted {
+    held = @copies.get(image) else continue
+    if await Storage.get_file(key_of(image.digest)) is not :missing { continue }
+    if not await Storage.set_file(key_of(image.digest), held.file) {
+      advice = "Save the flyer to a file before you leave."
+      toasts.show("The browser has no room to keep a picture. {advice}", kind: :error, duration: 9s)
+      return
+    }
+  }
+}
+
+fn free_if_unused(digest: Str, file: File) {
+  if studio.may_need_picture(digest) { return }
+  _ = await Storage.set_file(key_of(digest), none)
+
+  // A tab may have begun to use it meanwhile.
+  if studio.may_need_picture(digest) { _ = await Storage.set_file(key_of(digest), file) }
+}
+
 // Stores new pictures, and then makes the change that uses them. If either fails, nothing is kept.
 pub fn keep(arrivals: [PictureCopy], use_them: fn() fails Refusal) {
-  var added = List<Text>()
+  var added = List<PictureCopy>()
   {
     for arrival in arrivals {
       if await read_stored(arrival.image) is not none { continue }
-      if not await Storage.set_file(key_of(arrival.image), arrival.file) { fail Refusal.no_room }
-      added.push(key_of(arrival.image))
+      if not await Storage.set_file(key_of(arrival.image.digest), arrival.file) {
+        fail Refusal.no_room
+      }
+
+      added.push(arrival)
     }
 
     use_them()
   } catch refusal {
-    for key in added { _ = await Storage.set_file(key, none) }
+    for unused in added { await free_if_unused(unused.image.digest, unused.file) }
     fail refusal
   }
 

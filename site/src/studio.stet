@@ -235,6 +235,15 @@ pub fn place(own: OwnPicture, aim: Aim) {
   }
 }
 
+// Saved text that this page can't read might have any picture.
+pub fn may_need_picture(digest: Str) -> Bool {
+  @store.read_again()
+  @shelf_store.read_again()
+  @store.is_unreadable
+    or @shelf_store.is_unreadable
+    or shelf.needs_picture(@draft, @earlier_flyers, digest)
+}
+
 pub fn open(other: Flyer) {
   @store.read_again()
   replaced = copy @draft

@@ -29,6 +29,21 @@ pub fn is_worth_keeping(card: Flyer) -> Bool {
   templates.all(template => template.items.map(item => item.block) != contents)
 }
 
+// Whether a picture's bytes have to stay in the browser for a later visit.
+pub fn needs_picture(draft: Flyer, shelf: [Flyer], digest: Str) -> Bool {
+  claim result == (shows(draft, digest) or any kept in shelf { shows(kept, digest) })
+
+  has_picture(draft, digest) or shelf.any(kept => has_picture(kept, digest))
+}
+
+spec fn shows(card: Flyer, digest: Str) -> Bool {
+  any item in card.items { item.block.image() is some(image) and image.digest == digest }
+}
+
+fn has_picture(card: Flyer, digest: Str) -> Bool {
+  card.items.any(item => item.block.image() is some(image) and image.digest == digest)
+}
+
 pub fn describe(card: Flyer) -> Text {
   titled = card.items.first_where(item => not item.block.title.is_blank())
   name = unicode.truncate(titled?.block.name() else "Untitled", 24)

@@ -16,6 +16,10 @@ pub var missing = Set<Image>()
 
 live wanted = studio.draft.images()
 
+// Whether any of the flyer's pictures is neither found nor given up on.
+pub live is_loading =
+  load.running or @wanted.any(image => not @copies.has(image) and not @missing.has(image))
+
 // Another tab may store one that's missing here.
 live other_tabs = storage.watch(folder, on.outside_change: load())
 

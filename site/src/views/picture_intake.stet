@@ -6,6 +6,8 @@ import ../rules/blocks { OwnPicture }
 import ../rules/picture_files { Refusal }
 import ../studio { Aim }
 
+pub live is_busy = take_in.running
+
 pub fn choose(files: [File], id: Int) {
   aim = studio.aim_at_block(id) else return
   for file in files { take_in(file, aim) }

@@ -1,12 +1,15 @@
 // The two pages that go to the printer, and the dialog that explains them.
+import browser
 import icons { Icon }
 import json { Json }
 import storage
 import widgets/dialog
+import ../pictures
 import ../rules/folds { Side }
 import ../rules/instructions
 import ../studio
 import ./artwork { PanelArt }
+import ./picture_intake
 import ./warnings
 
 // A mark is long enough to show past the edge that a printer leaves blank.
@@ -22,11 +25,24 @@ Flip is Json
 // This belongs to the printer, so it isn't part of the flyer or its file.
 live flip = storage.slot("flip", Flip.short_edge)
 
+// A picture that the browser has yet to decode would print blank.
+fn wait_for_pictures() {
+  await until not pictures.is_loading and not picture_intake.is_busy
+  if studio.draft.images().is_empty() { return }
+
+  await next_draw()
+  for element in document.query_selector_all(".printout image").list() {
+    await (element.as<SVGImageElement>() else continue).decode() catch _ { continue }
+  }
+}
+
 pub view PrintButton() {
   var is_open = false
 
   action print() {
     skip if running
+
+    await wait_for_pictures()
 
     // A dialog that's still open would be printed in place of the flyer.
     @is_open = false
@@ -34,9 +50,14 @@ pub view PrintButton() {
     Window.print()
   }
 
+  fn cancel() {
+    print.stop()
+    @is_open = false
+  }
+
   <button class="primary" on.click={@is_open = true}><Icon name={icons.printer}/>"Print…"</button>
   if @is_open {
-    <dialog.Dialog class="print-dialog" aria-label="Print your flyer" on.close={@is_open = false}>
+    <dialog.Dialog class="print-dialog" aria-label="Print your flyer" on.close={cancel()}>
       <h2>"Print your flyer"</h2>
       <div class="proofs">
         for side in Side.all key side { <PrintedSide side={side}/> }
@@ -44,7 +65,10 @@ pub view PrintButton() {
       <Reminders/>
       <Advice/>
       <footer class="row">
-        <button class="end" on.click={@is_open = false}>"Cancel"</button>
+        <span class="muted" role="status">
+          if print.running { "Waiting for your pictures…" }
+        </span>
+        <button class="end" on.click={cancel()}>"Cancel"</button>
         <button class="primary" on.click={print()}>
           if warnings.count > 0 { "Print anyway" } else { "Print" }
         </button>

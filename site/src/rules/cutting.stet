@@ -28,8 +28,10 @@ spec fn reaches(width: Int, coupon: Placed, victim: Placed, line: Line) -> Bool 
 
 // The same for her own picture. A drawing has no area to reach.
 spec fn reaches_picture(width: Int, coupon: Placed, victim: Placed) -> Bool {
+  opaque
   cut = coupon.frame
-  victim.picture_area() is some(area)
+  victim.picture_area() returns _
+    and victim.picture_area() is some(area)
     and area.x + cut.x - slack < width < area.x + area.width + cut.x + cut.width + slack
     and cut.y - slack < area.y + area.height
     and area.y < cut.y + cut.height + slack

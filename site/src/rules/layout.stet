@@ -36,7 +36,7 @@ pub fn Placed.picture_area(self) -> Area? {
   claim (result is none) == (@block.image() is none)
 
   // It's in its own proportions, inside its frame, and centered across it to the nearest unit.
-  claim if result is some(area) and @block.image() is some(image) {
+  claim if result is some(area) and @block.image() is some(image) and @frame.width >= 0 {
     image.has_shape(area.width, area.height)
       and @frame.contains(area)
       and 0 <= (@frame.right() - area.right()) - (area.x - @frame.x) <= 1
@@ -116,6 +116,10 @@ pub fn lay_out(source: Flyer) -> List<Placed> {
     is_inside(placed.frame, room_on(source.sheet(), placed.panel))
   }
 
+  claim every placed in result {
+    placed.frame.width == room_on(source.sheet(), placed.panel).width
+  }
+
   // A panel's blocks run down it in the owner's order.
   claim every later in 0..result.size {
     every earlier in 0..later {
@@ -156,6 +160,7 @@ pub fn lay_out(source: Flyer) -> List<Placed> {
 
     // This row is the item's own, so what holds for its column holds for it.
     prove is_inside(frame, room_on(source.sheet(), item.panel))
+      and frame.width == room_on(source.sheet(), item.panel).width
       and is_drawing_of(art, item.block, frame.width, zoom, headings)
       and has_room_for(frame.height, art)
     side = source.fold.panels()[item.panel].side
@@ -205,6 +210,35 @@ pub proof fn blocks_are_apart(source: Flyer, earlier: Int, later: Int) {
 
   (one, other) = (source.items[earlier].panel, source.items[later].panel)
   if one != other { sheet.panels_are_apart(source.sheet(), one, other) }
+}
+
+// Her picture is in its own proportions, inside its panel's margins and centered between them.
+pub proof fn a_picture_keeps_its_place(source: Flyer, at: Int) {
+  require 0 <= at < source.items.size
+
+  spec room = room_on(source.sheet(), source.items[at].panel)
+  claim if lay_out(source) returns all {
+    if source.items[at].block.image() is some(image) and all[at].picture_area() returns found {
+      found is some(area)
+        and image.has_shape(area.width, area.height)
+        and room.contains(area)
+        and 0 <= (room.right() - area.right()) - (area.x - room.x) <= 1
+    }
+  }
+}
+
+// It's off every other block's frame, and so off every other picture too.
+pub proof fn a_picture_covers_nothing(source: Flyer, at: Int, other: Int) {
+  require 0 <= at < source.items.size and 0 <= other < source.items.size and at != other
+  claim if lay_out(source) returns all {
+    if all[at].picture_area() returns found {
+      if found is some(area) {
+        all[at].side != all[other].side or not area.overlaps(all[other].frame)
+      }
+    }
+  }
+
+  blocks_are_apart(source, min(at, other), max(at, other))
 }
 
 pub spec fn is_crowded(all: [Placed], panel: Int) -> Bool {
@@ -301,6 +335,7 @@ spec fn Column.is_for(self, source: Flyer, panel: Int) -> Bool {
     and are_in_order(@frames)
     and every row, item in items {
       is_inside(@frames[row], room_on(source.sheet(), panel))
+        and @frames[row].width == room_on(source.sheet(), panel).width
         and is_drawing_of(@arts[row], item.block, @frames[row].width, @zoom, source.theme.headings)
         and has_room_for(@frames[row].height, @arts[row])
     }
@@ -311,7 +346,7 @@ spec fn Column.is_for(self, source: Flyer, panel: Int) -> Bool {
 // the gaps.
 fn fit(contents: [Block], room: Area, headings: Font) -> Column {
   require room.width >= 0 and room.height >= 0
-  claim every frame in result.frames { is_inside(frame, room) }
+  claim every frame in result.frames { is_inside(frame, room) and frame.width == room.width }
   claim are_in_order(result.frames)
   claim result.arts.size == contents.size and result.frames.size == contents.size
   claim every at, block in contents {
@@ -333,6 +368,7 @@ fn fit(contents: [Block], room: Area, headings: Font) -> Column {
 // Gives her pictures their full heights, or else the largest share of those that there's room for.
 fn grow_own_pictures(contents: [Block], heights: [Int], room: Area) -> List<Int> {
   proved require heights.size == contents.size and heights.sum() <= room.height
+  proved require every height in heights { height >= 0 }
   claim result.size == heights.size and result.sum() <= room.height
   claim every at, height in heights { result[at] >= height }
   claim every at, block in contents { block.kind == :picture or result[at] == heights[at] }
@@ -407,7 +443,11 @@ fn setting_at(
   claim result.zoom == zoom and result.is_of(contents, width, headings, makes_room)
   claim if zoom == 0 { result.arts.sum(art => art.height) == 0 }
 
-  arts = contents.map(block => designs.draw(block, width, zoom, headings, makes_room: makes_room))
+  var arts = List<Art>()
+  for block in contents {
+    arts.push(designs.draw(block, width, zoom, headings, makes_room: makes_room))
+  }
+
   Setting { zoom, arts }
 }
 

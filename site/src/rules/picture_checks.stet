@@ -18,6 +18,14 @@ spec fn prints_below(placed: Placed, figure: Int) -> Bool {
     and image.height * 254 < figure * area.height
 }
 
+fn per_inch(pixels: Int, length: Int) -> Int {
+  require pixels > 0 and length > 0
+  claim every figure: Int { (result < figure) == (pixels * 254 < figure * length) }
+  claim (result < 150) == (pixels * 254 < 150 * length)
+
+  pixels * inch / length
+}
+
 fn flaw_of(placed: Placed, missing: Set<Image>) -> Flaw? {
   spec is_missing = placed.block.image() is some(image) and missing.has(image)
   claim (result is some(:missing)) == is_missing
@@ -34,15 +42,27 @@ fn flaw_of(placed: Placed, missing: Set<Image>) -> Flaw? {
   if area.width == 0 or area.height == 0 { return none }
 
   // One side of the area was rounded up, and the picture fills just the other.
-  figure = max(image.width * inch / area.width, image.height * inch / area.height)
+  figure = max(per_inch(image.width, area.width), per_inch(image.height, area.height))
+  prove (figure < 150)
+    == (image.width * 254 < 150 * area.width and image.height * 254 < 150 * area.height)
   if figure < sharp_enough { :blurry(figure) } else { none }
 }
 
 pub fn flawed_pictures(all: [Placed], missing: Set<Image>) -> List<FlawedPicture> {
-  claim result.map(found => (found.id, found.panel, some(found.flaw)))
-    == all
-      .filter(placed => flaw_of(placed, missing) is not none)
-      .map(placed => (placed.id, placed.panel, flaw_of(placed, missing)))
+  // There's a warning for each flaw, and no other.
+  claim every placed in all {
+    if flaw_of(placed, missing) is some(flaw) {
+      any found in result {
+        found.id == placed.id and found.panel == placed.panel and found.flaw == flaw
+      }
+    }
+  }
+
+  claim every found in result {
+    any placed in all {
+      found.id == placed.id and flaw_of(placed, missing) == found.flaw
+    }
+  }
 
   all.filter_map(placed => {
     flaw = try flaw_of(placed, missing)

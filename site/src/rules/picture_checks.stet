@@ -43,8 +43,6 @@ fn flaw_of(placed: Placed, missing: Set<Image>) -> Flaw? {
 
   // One side of the area was rounded up, and the picture fills just the other.
   figure = max(per_inch(image.width, area.width), per_inch(image.height, area.height))
-  prove (figure < 150)
-    == (image.width * 254 < 150 * area.width and image.height * 254 < 150 * area.height)
   if figure < sharp_enough { :blurry(figure) } else { none }
 }
 

@@ -22,7 +22,7 @@ live shelf_store = storage.slot("shelf", List<Flyer>())
 
 // Each flyer that comes onto the page gets a number, which it keeps through edits and Undo.
 var flyers_seen = 0
-var flyer_number = 0
+pub var flyer_number = 0
 
 data Version { flyer_number: Int, card: Flyer }
 

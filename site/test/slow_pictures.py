@@ -136,10 +136,34 @@ def check_place_goes(browser):
         assert is_told == is_unchanged == has_gone, meanwhile
 
 
+def check_form_goes_while_choosing(browser):
+    start_blank(browser)
+    press(browser, "Add picture")
+    browser.run(f"window.chooser = {browser.find(FORM)}; null")
+    press(browser, "Use my own picture")
+
+    # Only another window could do this while the browser's file chooser is open.
+    press(browser, "Remove")
+    saved = browser.run("localStorage.flyer")
+    result_of(browser, f"{SHOP}.then(file => give(file, chooser))")
+    wait_until(browser, "document.body.innerText.includes('that you chose has gone')")
+    assert browser.run("localStorage.flyer") == saved
+
+    # If the form stays, the file is taken just once.
+    press(browser, "Undo")
+    browser.click("[data-block]")
+    press(browser, "Use my own picture")
+    give(browser, "Promise.resolve(new File(['Dear customer'], 'letter.png'))", FORM)
+    give(browser, SHOP, "[data-paper='2']")
+    browser.find("[data-block='shop.png']")
+    assert browser.run("document.querySelectorAll('.toast').length") == 2
+
+
 def check_site(browser):
     add_helpers(browser)
     check_print_waits(browser)
     check_place_goes(browser)
+    check_form_goes_while_choosing(browser)
 
 
 if __name__ == "__main__":

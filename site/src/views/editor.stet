@@ -123,6 +123,7 @@ view Artwork(item: Item) {
   <uploads.FileButton
     accept="image/png,image/jpeg"
     multiple={false}
+    on.click={picture_intake.outlast_form(item.id)}
     on.files={picture_intake.choose(value, item.id)}
   >
     <Icon name={icons.image_up}/>"Use my own picture"

@@ -1,4 +1,5 @@
 // Takes in the picture files that the owner chooses or drops, and tells her why if one is refused.
+import browser
 import widgets/toasts
 import ../picture_copies
 import ../pictures
@@ -9,8 +10,20 @@ import ../studio { Aim }
 pub live is_busy = take_in.running
 
 pub fn choose(files: [File], id: Int) {
+  outlast_form.stop()
   aim = studio.aim_at_block(id) else return
   for file in files { take_in(file, aim) }
+}
+
+// Another tab can close the form while the browser's file chooser is open. Then its button hears
+// nothing, so this takes the file instead.
+pub action outlast_form(id: Int) {
+  restart if running
+
+  aim = Aim { flyer_number: studio.flyer_number, target: :block(id) }
+  field = document.query_selector("#editor input[type=file]")?.as<HTMLInputElement>() else return
+  _ = await field.next_change()
+  if studio.selected?.id != id and field.files?.first() is some(file) { take_in(file, aim) }
 }
 
 pub fn drop(files: [File], panel: Int) {

@@ -143,3 +143,11 @@ test "a tab that missed another's save neither drops on a changed panel nor repl
 
   expect tab.stored(:local, "flyer") == newer and tab.has_text(css(".toast"), "in another tab")
 }
+
+test "her picture can be dragged to another panel, like any block" {
+  set_time_limit(120s)
+  tab = open_blank_roll()
+  drop_picture(tab, "shop.png", png(1200, 800), 2)
+  tab.drag("Edit shop.png", paper(4))
+  expect blocks_on(tab, 4) == ["shop.png"] and printed_pictures(tab, 4) == [(827, 552)]
+}

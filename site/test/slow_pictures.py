@@ -156,7 +156,8 @@ def check_form_goes_while_choosing(browser):
     give(browser, "Promise.resolve(new File(['Dear customer'], 'letter.png'))", FORM)
     give(browser, SHOP, "[data-paper='2']")
     browser.find("[data-block='shop.png']")
-    assert browser.run("document.querySelectorAll('.toast').length") == 2
+    toasts = browser.run("[...document.querySelectorAll('.toast')].map(it => it.textContent)")
+    assert sum("letter.png" in toast for toast in toasts) == 1, toasts
 
 
 def check_site(browser):

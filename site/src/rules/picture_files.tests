@@ -45,3 +45,9 @@ test "a large picture is kept at 2,400 pixels, in its own proportions" {
   expect kept_size(2400, 7) == (2400, 7) and kept_size(3000, 4000) == (1800, 2400)
   expect kept_size(2401, 1000) == (2400, 1000) and kept_size(60_000, 1) == (2400, 1)
 }
+
+test "a PNG that has an animation's chunk may move, and a plain one doesn't" {
+  plain = png(30, 20)
+  expect may_move(concat([plain[..33], [0, 0, 0, 8], "acTL", List.filled(12, u8(0)), plain[33..]]))
+  expect not may_move(plain) and not may_move(concat([jpeg(30, 20), "acTL"]))
+}

@@ -136,6 +136,7 @@ pub fn choose_fold(fold: Fold) {
 pub fn choose_paper(size: Paper) { change(it => it.paper = size) }
 pub fn choose_weight(weight: Weight) { change(it => it.weight = weight) }
 pub fn choose_theme(choice: Theme) { change(it => it.theme = choice) }
+pub fn start_at_top(is_on: Bool) { change(it => it.starts_at_top = is_on) }
 
 pub fn add(kind: Kind, panel: Int, index: Int) {
   if not catch_up((seen, saved) => two_tabs.is_same_panel(seen, saved, panel)) { return }

@@ -17,6 +17,7 @@ pub type Flyer {
   pub paper: Paper = :a4,
   pub weight: Weight = :office,
   pub theme: Theme = :crust,
+  pub starts_at_top: Bool = false,
   next_id: Int = 1,
   // For each number of panels that has been tried, the panel that each item was on. It's forgotten
   // when a block is added, moved or removed.
@@ -44,6 +45,9 @@ pub fn Flyer.item(self, id: Int) -> Item? { @items.first_where(item => item.id =
 
 pub fn Flyer.items_on(self, panel: Int) -> List<Item> { @items.filter(item => item.panel == panel) }
 
+// The cover stays centered, even if the other panels don't.
+pub fn Flyer.is_set_from_top(self, panel: Int) -> Bool { @starts_at_top and panel != cover }
+
 // Her own pictures, each once.
 pub fn Flyer.images(self) -> Set<Image> {
   claim every image: Image {
@@ -54,7 +58,10 @@ pub fn Flyer.images(self) -> Set<Image> {
 }
 
 pub spec fn Flyer.has_settings_of(self, other: Flyer) -> Bool {
-  @paper == other.paper and @weight == other.weight and @theme == other.theme
+  @paper == other.paper
+    and @weight == other.weight
+    and @theme == other.theme
+    and @starts_at_top == other.starts_at_top
 }
 
 // Where an item goes in the list to have `index` of its panel's items above it, or all of them.

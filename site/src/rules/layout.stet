@@ -143,7 +143,10 @@ pub fn lay_out(source: Flyer) -> List<Placed> {
     invariant every done, column in columns { column.is_for(source, done) }
 
     contents = source.items_on(panel).map(item => item.block)
-    columns.push(fit(contents, room_on(source.sheet(), panel), headings))
+    room = room_on(source.sheet(), panel)
+    var column = fit(contents, room, headings)
+    column.frames = slide(column.frames, room, source.is_set_from_top(panel))
+    columns.push(column)
   }
 
   var all = List<Placed>()
@@ -510,4 +513,12 @@ fn stack(heights: [Int], room: Area) -> List<Area> {
   }
 
   frames
+}
+
+// Moves a panel's frames into the room that's left above them. This comes after `fit`, so that it
+// can't change what size anything is.
+fn slide(frames: [Area], room: Area, is_from_top: Bool) -> List<Area> {
+  first = frames.first() else return []
+  rise = if is_from_top { first.y - room.y } else { 0 }
+  frames.map(frame => Area { ..frame, y: frame.y - rise })
 }

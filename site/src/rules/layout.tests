@@ -1,5 +1,5 @@
 import ./blocks
-import ./helpers { lettered, photo }
+import ./helpers { lettered, lines, photo }
 import ./images { PictureSize, Pixels }
 
 test "blocks are stacked in the middle of their panel" {
@@ -74,8 +74,6 @@ fn on_panel_2(contents: [Block]) -> List<Placed> {
 fn picture_sizes(contents: [Block]) -> List<(Int, Int)> {
   on_panel_2(contents).filter_map(placed => placed.picture_area()).map(it => (it.width, it.height))
 }
-
-fn lines(count: Int) -> Block { Block(:note, body: List.filled(count, "Line").join("\n")) }
 
 test "her picture has a third, two thirds or all of the width, in the middle of its panel" {
   expect PictureSize.all.map(size => on_panel_2([photo(1200, 800, size: size)])[0].picture_area())
@@ -157,4 +155,13 @@ test "her pictures are as large as a plain model makes them" (
     // A picture that's less than a unit high is never shrunk away.
     expect (F64(area.height) - height * F64(zoom) / 100.0).abs() <= 3.0 and area.height > 0
   }
+}
+
+fn starts(card: Flyer) -> List<Int> { lay_out(card).map(placed => placed.frame.y) }
+
+test "panels start at the top margin with the same gaps, but the cover stays in the middle" {
+  var card = lettered(:half, ["ab", "cde", "", "f"])
+  expect starts(card) == [885, 1110, 772, 997, 1222, 997]
+  card.starts_at_top = true
+  expect starts(card) == [885, 1110, 85, 310, 535, 85]
 }

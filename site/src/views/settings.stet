@@ -26,6 +26,15 @@ pub view Settings() {
     <div class="themes" role="group" aria-label="Colors">
       for theme in Theme.all key theme { <Swatch theme={theme}/> }
     </div>
+    <label>
+      <input
+        type="checkbox"
+        role="switch"
+        checked={studio.draft.starts_at_top}
+        on.change={studio.start_at_top(checked)}
+      />
+      "Start panels at the top"
+    </label>
   </section>
 }
 

@@ -52,6 +52,8 @@ h3 {
   padding: calc(var(--margin) * var(--unit));
 }
 
+.from-top :global(ul) { justify-content: flex-start }
+
 .paper :global(li) {
   position: relative;
   display: grid;

@@ -59,6 +59,7 @@ view PanelCard(board: sortable.board<Placed, Int>, number: Size, name: Str) {
       <div
         class="paper"
         class.aimed={tray.target?.panel == number}
+        class.from-top={studio.draft.is_set_from_top(number)}
         data-paper={number + 1}
         style.--ground={@colors.ground}
         style.--ink={@colors.ink}

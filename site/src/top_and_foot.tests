@@ -2,14 +2,16 @@
 // sheet's top edge.
 import json
 import test_tabs { BrowserTab, css, open_tab }
-import ./helpers { paper }
-import ./rules/blocks { Block }
+import ./helpers { choose_picture, paper, printed_pictures }
+import ./rules/blocks { Block, Kind }
 import ./rules/flyer { Flyer }
-import ./rules/helpers as rule_helpers { lines }
+import ./rules/helpers as rule_helpers { lines, png }
 
 with test_tabs
 
 const top = "Start panels at the top"
+const foot = "Keep at the foot"
+const coupon = Kind.coupon.example()
 
 fn roll(panels: [List<Block>]) -> Flyer {
   var card = Flyer(:roll)
@@ -80,4 +82,87 @@ test "Ctrl+Z takes back a flick while the switch still has the focus" {
   tab.click(top)
   tab.press_in(top, "ctrl+z")
   expect not tab.is_checked(top) and starts(tab, 2) == [900]
+}
+
+fn flick_coupon(tab: BrowserTab) {
+  tab.press_in("Edit 10% off", "enter")
+  tab.click(foot)
+  tab.click("Done")
+}
+
+test "a lone coupon is kept at the foot, whichever panel it's sent to" {
+  set_time_limit(120s)
+  tab = showing(roll([[], [], [coupon]]))
+  expect_everywhere(tab, 3, [838])
+  tab.press_in("Edit 10% off", "enter")
+  tab.click(foot)
+  expect_everywhere(tab, 3, [1592])
+  expect tab.attribute(css(".printout .cut-line"), "height") == "423"
+  tab.type("Panel", "4. Inside middle")
+  expect tab.is_checked(foot)
+  expect_everywhere(tab, 4, [1592])
+  tab.click(foot)
+  expect_everywhere(tab, 4, [838])
+}
+
+test "the note above a coupon moves only for the flyer's switch, and each flick is one step" {
+  set_time_limit(120s)
+  tab = showing(roll([[], [lines(5), coupon]]))
+  expect_everywhere(tab, 2, [628, 1048])
+  flick_coupon(tab)
+  expect_everywhere(tab, 2, [628, 1592])
+  tab.click(top)
+  expect_everywhere(tab, 2, [85, 1592])
+  flick_coupon(tab)
+  expect_everywhere(tab, 2, [85, 505])
+  for wanted in [[85, 1592], [628, 1592], [628, 1048]] {
+    tab.click("Undo")
+    expect starts(tab, 2) == wanted
+  }
+}
+
+test "on a full panel neither switch moves or shrinks anything" {
+  set_time_limit(120s)
+  tab = showing(roll([[], [lines(24), coupon]]))
+  for switch in [top, foot, top] {
+    if switch == top { tab.click(top) } else { flick_coupon(tab) }
+    expect_everywhere(tab, 2, [85, 1592])
+    expect tab.count(css("[data-paper='2'] text[font-size='50']")) == 25
+  }
+}
+
+test "a picture on the cover stays at the foot through a new size, a new file and a drawing" {
+  set_time_limit(120s)
+  tab = showing(Flyer(:roll))
+  tab.click("Add picture")
+  choose_picture(tab, "shop.png", png(1200, 800))
+  expect_everywhere(tab, 1, [774])
+  tab.click(foot)
+  expect_everywhere(tab, 1, [1463])
+  expect printed_pictures(tab, 1) == [(827, 552)]
+  tab.click("Medium")
+  expect_everywhere(tab, 1, [1647])
+  expect printed_pictures(tab, 1) == [(551, 368)]
+  choose_picture(tab, "square.png", png(600, 600))
+  expect tab.is_checked(foot) and starts(tab, 1) == [2015 - 551]
+  tab.click("pizza")
+  expect tab.is_checked(foot) and starts(tab, 1) == [2015 - 827]
+}
+
+test "every kind of block has the switch, which starts off and is apart from the typing around it" {
+  tab = showing(Flyer(:roll))
+  for kind in Kind.all {
+    tab.press_in("Add {kind.name}", "enter")
+    expect not tab.is_checked(foot)
+  }
+
+  tab.press_in("Edit About us", "enter")
+  tab.type("Heading", "Our story")
+  tab.click(foot)
+  tab.type("Heading", "Us")
+  expect tab.is_checked(foot)
+  tab.click("Undo")
+  expect tab.is_checked(foot) and tab.value("Heading") == "Our story"
+  tab.click("Undo")
+  expect not tab.is_checked(foot) and tab.value("Heading") == "Our story"
 }

@@ -45,6 +45,7 @@ pub data Block {
   own: OwnPicture? = none,
   size: PictureSize = :large,
   is_essential: Bool,
+  is_kept_at_foot: Bool = false,
 }
 
 Kind is Json

@@ -23,6 +23,8 @@ pub fn letters(shown: Flyer) -> List<Text> {
 // A note with no heading, each of whose lines takes 6 mm.
 pub fn lines(count: Int) -> Block { Block(:note, body: List.filled(count, "Line").join("\n")) }
 
+pub fn at_foot(block: Block) -> Block { Block { ..block, is_kept_at_foot: true } }
+
 pub fn photo(width: Pixels, height: Pixels, size: PictureSize = :large) -> Block {
   image = Image { digest: "{width}x{height}", width, height }
   Block { ..blocks.own_picture(OwnPicture { file_name: "photo.png", image }), size }

@@ -12,6 +12,7 @@ import ./sheet { Sheet }
 // This keeps words away from the creases, and from the edges that a printer can't reach.
 pub const margin = 85
 const gap = 60
+const widest_gap = 2 * gap
 
 // Below this zoom, the smallest type is less than about 7 points.
 const readable_zoom = 63
@@ -145,7 +146,7 @@ pub fn lay_out(source: Flyer) -> List<Placed> {
     contents = source.items_on(panel).map(item => item.block)
     room = room_on(source.sheet(), panel)
     var column = fit(contents, room, headings)
-    column.frames = slide(column.frames, room, source.is_set_from_top(panel))
+    column.frames = slide(column.frames, contents, room, source.is_set_from_top(panel))
     columns.push(column)
   }
 
@@ -493,7 +494,7 @@ fn stack(heights: [Int], room: Area) -> List<Area> {
 
   spare = max(0, room.height - heights.sum())
   gaps = max(0, heights.size - 1)
-  between = min(spare / max(1, gaps), 2 * gap)
+  between = min(spare / max(1, gaps), widest_gap)
 
   var frames = List<Area>(), y = room.y + (spare - between * gaps) / 2
   for at, height in heights {
@@ -515,10 +516,28 @@ fn stack(heights: [Int], room: Area) -> List<Area> {
   frames
 }
 
-// Moves a panel's frames into the room that's left above them. This comes after `fit`, so that it
-// can't change what size anything is.
-fn slide(frames: [Area], room: Area, is_from_top: Bool) -> List<Area> {
-  first = frames.first() else return []
-  rise = if is_from_top { first.y - room.y } else { 0 }
-  frames.map(frame => Area { ..frame, y: frame.y - rise })
+// Moves a panel's frames into the room that's left above and below them. A block that's kept at the
+// foot takes those below it along. This comes after `fit`, so it can't change any block's size.
+fn slide(frames: [Area], contents: [Block], room: Area, is_from_top: Bool) -> List<Area> {
+  if frames.is_empty() { return [] }
+  rise = if is_from_top { frames[0].y - room.y } else { 0 }
+  drop = room.bottom() - frames[frames.size - 1].bottom()
+  first_kept = contents.find_where(block => block.is_kept_at_foot) else frames.size
+  List.filled_by(frames.size, at => {
+    Area {
+      ..frames[at],
+      y: if at < first_kept { frames[at].y - rise } else { frames[at].y + drop },
+    }
+  })
+}
+
+// The gap between one panel's blocks, leaving out the room above any that's kept at the foot.
+pub fn spacing(column: [Placed]) -> Int {
+  if column.size < 2 { return 0 }
+  var least = widest_gap
+  for at in 1..column.size {
+    least = min(least, column[at].frame.y - column[at - 1].frame.bottom())
+  }
+
+  least
 }

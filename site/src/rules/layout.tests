@@ -1,5 +1,5 @@
 import ./blocks
-import ./helpers { lettered, lines, photo }
+import ./helpers { at_foot, lettered, lines, photo }
 import ./images { PictureSize, Pixels }
 
 test "blocks are stacked in the middle of their panel" {
@@ -164,4 +164,17 @@ test "panels start at the top margin with the same gaps, but the cover stays in 
   expect starts(card) == [885, 1110, 772, 997, 1222, 997]
   card.starts_at_top = true
   expect starts(card) == [885, 1110, 85, 310, 535, 85]
+}
+
+test "a block that's kept at the foot takes those below it along, and leaves those above" {
+  (plain, kept) = (lines(5), at_foot(lines(5)))
+  for (contents, wanted) in [
+    ([plain, plain, plain], [480, 900, 1320]),
+    ([plain, plain, kept], [480, 900, 1715]),
+    ([plain, kept, plain], [480, 1295, 1715]),
+    ([plain, kept, kept], [480, 1295, 1715]),
+    ([kept, plain, kept], [875, 1295, 1715]),
+  ] {
+    expect on_panel_2(contents).map(placed => placed.frame.y) == wanted
+  }
 }

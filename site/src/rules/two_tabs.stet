@@ -89,6 +89,9 @@ pub fn merge(seen: Block, hers: Block, saved: Block) -> Block? {
       and keeps_both(seen.own, hers.own, saved.own, merged.own)
       and keeps_both(seen.size, hers.size, saved.size, merged.size)
       and keeps_both(seen.is_essential, hers.is_essential, saved.is_essential, merged.is_essential)
+      and keeps_both(
+        seen.is_kept_at_foot, hers.is_kept_at_foot, saved.is_kept_at_foot, merged.is_kept_at_foot,
+      )
   }
 
   // An edit is refused only if both changed one field, or if hers changed nothing that she saw.
@@ -111,6 +114,7 @@ pub fn merge(seen: Block, hers: Block, saved: Block) -> Block? {
     own,
     size: try newest(seen.size, hers.size, saved.size),
     is_essential: try newest(seen.is_essential, hers.is_essential, saved.is_essential),
+    is_kept_at_foot: try newest(seen.is_kept_at_foot, hers.is_kept_at_foot, saved.is_kept_at_foot),
   }
 }
 

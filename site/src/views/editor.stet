@@ -49,6 +49,15 @@ pub view Editor(item: Item) {
       <button class="small" on.click={close(item.id)}>"Done"</button>
     </header>
     if item.block.kind == :picture { <Artwork item={item}/> } else { <Words item={item}/> }
+    <label>
+      <input
+        type="checkbox"
+        role="switch"
+        checked={item.block.is_kept_at_foot}
+        on.change={studio.rewrite(item.id, it => it.is_kept_at_foot = checked)}
+      />
+      "Keep at the foot"
+    </label>
     <label class="inline">
       "Panel"
       <select value={item.panel} on.change={send_to(value)}>

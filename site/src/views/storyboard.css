@@ -52,8 +52,6 @@ h3 {
   padding: calc(var(--margin) * var(--unit));
 }
 
-.from-top :global(ul) { justify-content: flex-start }
-
 .paper :global(li) {
   position: relative;
   display: grid;
@@ -68,6 +66,14 @@ h3 {
   background: none;
   box-shadow: none;
 }
+
+.from-top :global(ul) { justify-content: flex-start }
+
+/* The spare room goes above the first row that's kept at the foot. On a centered panel the rows
+   above that one keep their half of it, since two automatic margins share it equally. */
+.paper :global(li:has(.at-foot)),
+.paper:not(.from-top):has(.at-foot) :global(li:first-child) { margin-top: auto }
+.paper :global(li:has(.at-foot) ~ li) { margin-top: 0 }
 
 .paper :global(li:has(> [aria-pressed="true"])) {
   background: var(--ground);

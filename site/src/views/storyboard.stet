@@ -47,12 +47,7 @@ pub view Storyboard() {
 view PanelCard(board: sortable.board<Placed, Int>, number: Size, name: Str) {
   live bounds = studio.sheet.panel_area(number)
   live colors = studio.theme.colors(number == cover)
-  live contents = @columns[number]
-  live gap = if @contents is [first, second, ..] {
-    second.frame.y - first.frame.bottom()
-  } else {
-    0
-  }
+  live gap = layout.spacing(@columns[number])
 
   <div class="panel" style.--width={@bounds.width} style.--between={@gap}>
     <uploads.DropZone on.files={picture_intake.drop(value, number)}>
@@ -86,6 +81,7 @@ view BlockCard(placed: Placed) {
   <div
     class="block"
     class.missing={placed.block.image() is some(image) and pictures.missing.has(image)}
+    class.at-foot={placed.block.is_kept_at_foot}
     id="block-{placed.id}"
     role="button"
     tabindex="0"

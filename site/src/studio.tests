@@ -172,6 +172,7 @@ type Action =
   | retitle
   | fill_in
   | switch
+  | keep_at_foot
   | send
   | lift
   | drop
@@ -187,6 +188,7 @@ fn take_action(tab: BrowserTab, action: Action) {
     :retitle => tab.press_in("Deal", "x")
     :fill_in => tab.press_in("Code", "x")
     :switch => tab.click("Essential: warn if a coupon cuts it")
+    :keep_at_foot => tab.click("Keep at the foot")
     :send => tab.type("Panel", "8. Back")
     :lift => {
       tab.press_in("Move Free tea", "space")

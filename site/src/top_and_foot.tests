@@ -2,10 +2,10 @@
 // sheet's top edge.
 import json
 import test_tabs { BrowserTab, css, open_tab }
-import ./helpers { choose_picture, paper, printed_pictures }
+import ./helpers { choose_picture, messages, paper, printed_pictures }
 import ./rules/blocks { Block, Kind }
 import ./rules/flyer { Flyer }
-import ./rules/helpers as rule_helpers { lines, png }
+import ./rules/helpers as rule_helpers { at_foot, lines, png }
 
 with test_tabs
 
@@ -165,4 +165,100 @@ test "every kind of block has the switch, which starts off and is apart from the
   expect tab.is_checked(foot) and tab.value("Heading") == "Our story"
   tab.click("Undo")
   expect not tab.is_checked(foot) and tab.value("Heading") == "Our story"
+}
+
+fn both_on() -> Flyer {
+  var card = roll([[], [lines(5), at_foot(coupon)]])
+  card.starts_at_top = true
+  card
+}
+
+fn expect_switches(tab: BrowserTab, is_on: Bool) {
+  expect starts(tab, 2) == if is_on { [85, 1592] } else { [628, 1048] }
+  expect tab.is_checked(top) == is_on
+  tab.press_in("Edit 10% off", "enter")
+  expect tab.is_checked(foot) == is_on
+  tab.click("Done")
+}
+
+fn open_file_in(tab: BrowserTab, contents: [u8]) {
+  tab.add_file("flyer.json", "application/json", contents)
+  tab.type(css("header input[type=file]"), "flyer.json")
+}
+
+test "both last through a reload, a fold, Earlier flyers and a file, and follow the paper" {
+  set_time_limit(120s)
+  tab = showing(roll([[], [lines(5), coupon]]))
+  tab.click(top)
+  flick_coupon(tab)
+  tab.reload()
+  expect_switches(tab, true)
+  tab.click("Zigzag fold")
+  expect_switches(tab, true)
+
+  for template in ["Blank flyer", "Bakery sample", "Florist sample", "Bike shop sample"] {
+    tab.click("New")
+    tab.click(template)
+    expect not tab.is_checked(top) and tab.count(css(".at-foot")) == 0
+  }
+
+  tab.click("New")
+  tab.click("Earlier flyers")
+  tab.click("10% off (zigzag fold, 2 blocks)")
+  expect_switches(tab, true)
+
+  tab.click("Save to a file")
+  other = open_tab("/", browser: "laptop")
+  other.set_frame_rate(4)
+  open_file_in(other, tab.downloads()[0].body)
+  expect_switches(other, true)
+  other.type("Paper size", "US Letter")
+  expect starts(other, 2) == [85, 1651]
+}
+
+test "a flyer or a file from before the switches opens with both off" {
+  set_time_limit(120s)
+  fields = `"fold":"roll","items":[{"id":1,"panel":1,"block":{"kind":"note","title":"",`
+    + `"body":"Line\nLine\nLine\nLine\nLine","detail":"","motif":"shop","size":"large",`
+    + `"is_essential":false}},{"id":2,"panel":1,"block":{"kind":"coupon","title":"10% off",`
+    + `"body":"your next visit","detail":"HELLO10","motif":"shop","size":"large",`
+    + `"is_essential":true}}],"paper":"a4","weight":"office","theme":"crust","next_id":3,`
+    + `"arrangements":[]`
+  tab = showing(both_on())
+  open_file_in(tab, (`{` + fields + `,"pictures":{}}`).bytes)
+  expect_switches(tab, false)
+  tab.store(:local, "flyer", `{` + fields + `}`)
+  tab.reload()
+  expect_switches(tab, false)
+}
+
+test "each tab shows what the other has flicked" {
+  set_time_limit(120s)
+  (first, second) = (showing(roll([[], [lines(5), coupon]])), open_tab("/"))
+  second.set_frame_rate(4)
+  first.click(top)
+  flick_coupon(second)
+  for tab in [first, second] { expect_switches(tab, true) }
+}
+
+// A tab that the browser has frozen doesn't hear of what another one saves.
+fn save_unheard(tab: BrowserTab, card: Flyer) {
+  tab.store(:local, "flyer", json.encode(card), is_heard: false)
+}
+
+test "a flick in an out-of-date tab keeps what the other typed, and typing keeps its flicks" {
+  set_time_limit(120s)
+  tab = showing(roll([[], [lines(5), coupon]]))
+  save_unheard(tab, roll([[], [lines(10), coupon]]))
+  tab.click(top)
+  expect starts(tab, 2) == [85, 805]
+
+  tab.press_in("Edit 10% off", "enter")
+  save_unheard(tab, roll([[], [lines(10), Block { ..coupon, detail: "TEA" }]]))
+  tab.click(foot)
+  expect tab.value("Code") == "TEA" and starts(tab, 2) == [478, 1592]
+
+  save_unheard(tab, roll([[], [lines(10), Block { ..coupon, detail: "TEA" }]]))
+  tab.type("Deal", "20% off")
+  expect tab.value("Deal") == "20% off" and not tab.is_checked(foot) and messages(tab) == []
 }

@@ -1,11 +1,12 @@
 // The two switches that move a panel's blocks. Heights are in tenths of a millimeter, down from the
 // sheet's top edge.
 import json
-import test_tabs { BrowserTab, css, open_tab }
-import ./helpers { choose_picture, messages, paper, printed_pictures }
+import test_tabs { BrowserTab, css, open_tab, wait }
+import ./helpers { block, blocks_on, choose_picture, findings, messages, paper, printed_pictures }
 import ./rules/blocks { Block, Kind }
 import ./rules/flyer { Flyer }
-import ./rules/helpers as rule_helpers { at_foot, lines, png }
+import ./rules/layout
+import ./rules/helpers as rule_helpers { at_foot, lines, photo, png }
 
 with test_tabs
 
@@ -16,7 +17,7 @@ const coupon = Kind.coupon.example()
 fn roll(panels: [List<Block>]) -> Flyer {
   var card = Flyer(:roll)
   for panel, contents in panels {
-    for block in contents { card.append(block, panel) }
+    for added in contents { card.append(added, panel) }
   }
 
   card
@@ -261,4 +262,70 @@ test "a flick in an out-of-date tab keeps what the other typed, and typing keeps
   save_unheard(tab, roll([[], [lines(10), Block { ..coupon, detail: "TEA" }]]))
   tab.type("Deal", "20% off")
   expect tab.value("Deal") == "20% off" and not tab.is_checked(foot) and messages(tab) == []
+}
+
+test "the editor shows each block where it's printed, whichever ones are kept at the foot" {
+  set_time_limit(120s)
+  (note, cake) = (lines(3), blocks.picture(:cake))
+  panels: List<List<Block>> = [
+    [note, photo(1200, 800), note],
+    [note, note, coupon],
+    [cake, coupon],
+    [lines(10), lines(10), lines(9)],
+    [lines(33)],
+    List.filled(20, note),
+  ]
+
+  tab = showing(Flyer(:roll))
+  for choice in 0..16 {
+    // Three bits say which of every three blocks are kept, and the fourth is the flyer's switch.
+    var card = roll(panels.map(contents => List.filled_by(contents.size, at => {
+      Block { ..contents[at], is_kept_at_foot: (choice >> (at % 3)) & 1 == 1 }
+    })))
+
+    card.starts_at_top = choice >= 8
+    tab.store(:local, "flyer", json.encode(card))
+    all = layout.lay_out(card)
+    for panel in 0..6 {
+      expect_in_editor(tab, panel + 1, all.filter(it => it.panel == panel).map(it => it.frame.y))
+    }
+  }
+}
+
+fn drag(tab: BrowserTab, name: Str, number: Int, share_down: F64) {
+  panel = tab.bounding_box(paper(number))
+  tab.hover(block(name))
+  tab.pointer_down()
+  tab.point_at(paper(number), panel.width / 2.0, panel.height * share_down)
+  wait(1s)
+  tab.pointer_up()
+  wait(1s)
+}
+
+test "a coupon is dragged from one foot to another, and a block is dropped in the room above it" {
+  set_time_limit(120s)
+  var card = roll([[], [lines(5)], [at_foot(coupon)], [Block(:note, "Pizza")]])
+  card.starts_at_top = true
+  tab = showing(card)
+  drag(tab, "10% off", 2, 0.5)
+  expect_everywhere(tab, 2, [85, 1592])
+  drag(tab, "Pizza", 2, 0.5)
+  expect blocks_on(tab, 2) == ["Note", "Pizza", "10% off"]
+  expect_everywhere(tab, 2, [85, 505, 1592])
+  tab.drag("Add contact", paper(2))
+  expect blocks_on(tab, 2) == ["Note", "Pizza", "Find us", "10% off"]
+}
+
+test "the coupon's warning goes by where the switches have put each block" {
+  set_time_limit(120s)
+  tab = showing(roll([[], [], [coupon], [], [Block(:hours, "Open daily")]]))
+  expect findings(tab).size == 1
+  flick_coupon(tab)
+  expect findings(tab) == []
+  tab.press_in("Edit Open daily", "enter")
+  tab.click(foot)
+  expect findings(tab)
+    == ["Cutting out “10% off” cuts into “Open daily” on panel 5, where it says “Open daily”"]
+  tab.click("Move the coupon")
+  expect findings(tab) == [] and starts(tab, 2) == [1592]
 }

@@ -1,6 +1,7 @@
 import ./blocks
 import ./helpers { at_foot, lettered, lines, photo }
 import ./images { PictureSize, Pixels }
+import ./paper { Paper }
 
 test "blocks are stacked in the middle of their panel" {
   // A note's heading is 105 high, and the right half of an A4 sheet begins at 1485.
@@ -176,5 +177,56 @@ test "a block that's kept at the foot takes those below it along, and leaves tho
     ([kept, plain, kept], [875, 1295, 1715]),
   ] {
     expect on_panel_2(contents).map(placed => placed.frame.y) == wanted
+  }
+}
+
+// This follows the ticket's words, by nudging a panel's centered blocks until they can go no
+// further.
+fn plain_places(centered: [Placed], is_kept: [Bool], rises: Bool, foot: Int) -> List<Area> {
+  var frames = centered.map(placed => placed.frame)
+  while rises and not frames.is_empty() and frames.all(frame => frame.y > 85) {
+    for edit frame in frames { frame.y -= 1 }
+  }
+
+  for at in 0..frames.size {
+    while is_kept[at] and frames.all(frame => frame.bottom() < foot) {
+      for below in at..frames.size { frames[below].y += 1 }
+    }
+  }
+
+  frames
+}
+
+type Sample = example(blocks.Kind) | note(LineCount) | picture(Pixels, Pixels, PictureSize)
+type Panel = Int where 0 <= it <= 3
+
+test "the switches change only how far down a block is, and as a plain model does" (
+  fold: Fold,
+  size: Paper,
+  is_from_top: Bool,
+  contents: List<(Sample, Panel, Bool)>,
+) {
+  var off = Flyer(fold)
+  off.paper = size
+  var on = copy off
+  on.starts_at_top = is_from_top
+  for (sample, panel, is_kept) in contents {
+    block = match sample {
+      :example(kind) => kind.example()
+      :note(count) => lines(count)
+      :picture(width, height, share) => photo(width, height, size: share)
+    }
+
+    off.append(block, panel)
+    on.append(Block { ..block, is_kept_at_foot: is_kept }, panel)
+  }
+
+  for panel in 0..4 {
+    centered = lay_out(off).filter(placed => placed.panel == panel)
+    moved = lay_out(on).filter(placed => placed.panel == panel)
+    is_kept = moved.map(placed => placed.block.is_kept_at_foot)
+    wanted = plain_places(centered, is_kept, is_from_top and panel > 0, size.height - 85)
+    expect moved.map(placed => placed.frame) == wanted
+    expect moved.map(it => (it.id, it.zoom, it.art)) == centered.map(it => (it.id, it.zoom, it.art))
   }
 }

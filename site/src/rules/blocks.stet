@@ -68,11 +68,15 @@ pub fn Block.is_drawing(self) -> Bool { @kind == :picture and @own is none }
 
 // A picture that takes the place of another of hers keeps its settings.
 pub fn Block.use_own(edit self, own: OwnPicture) {
+  claim @is_kept_at_foot == old @is_kept_at_foot
+
   if @own is none { @is_essential = true }
   @own = own
 }
 
 pub fn Block.use_drawing(edit self, motif: Motif) {
+  claim @is_kept_at_foot == old @is_kept_at_foot
+
   self = Block { ..self, motif, own: none, size: :large, is_essential: false }
 }
 

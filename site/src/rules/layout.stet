@@ -105,6 +105,20 @@ spec fn has_room_for(height: Int, art: Art) -> Bool {
   }
 }
 
+// With the flyer's switch on, the first block of each panel but the cover starts 8.5 mm from the
+// top, unless it's kept at the foot. If any block of a panel is, the last ends 8.5 mm from the
+// bottom.
+spec fn obeys_switches(source: Flyer, at: Int, frame: Area) -> Bool {
+  opaque
+  item = source.items.get(at) else return false
+  is_first = source.items[..at].all(other => other.panel != item.panel)
+  is_last = source.items[at + 1..].all(other => other.panel != item.panel)
+  rises = source.starts_at_top and item.panel != cover and not item.block.is_kept_at_foot
+  drops = source.items.any(other => other.panel == item.panel and other.block.is_kept_at_foot)
+  (if is_first and rises { frame.y == 85 })
+    and (if is_last and drops { frame.y + frame.height == source.paper.height - 85 })
+}
+
 pub fn lay_out(source: Flyer) -> List<Placed> {
   // Every block is placed once, on the right side of the paper and inside its own panel's margins.
   claim result.size == source.items.size
@@ -137,6 +151,9 @@ pub fn lay_out(source: Flyer) -> List<Placed> {
 
   claim every placed in result { has_room_for(placed.frame.height, placed.art) }
 
+  // The switches take a panel's blocks all the way to its margins.
+  claim every at, placed in result { obeys_switches(source, at, placed.frame) }
+
   headings = source.theme.headings
   var columns = List<Column>()
   for panel in 0..source.fold.panel_count() {
@@ -157,10 +174,13 @@ pub fn lay_out(source: Flyer) -> List<Placed> {
       all[done].frame == columns[source.items[done].panel].frames[rank(source.items, done)]
     }
 
+    invariant every done, placed in all { obeys_switches(source, done, placed.frame) }
+
     column = columns[item.panel]
     row = rank(source.items, at)
     (zoom, frame, art) = (column.zoom, column.frames[row], column.arts[row])
     proof rank_finds_it(source.items, at, item.panel)
+    proof its_row_obeys_switches(source, column, at)
 
     // This row is the item's own, so what holds for its column holds for it.
     prove is_inside(frame, room_on(source.sheet(), item.panel))
@@ -198,6 +218,20 @@ proof fn rank_finds_it(items: [Item], at: Int, panel: Int) {
   claim rank(items, at) < on_panel.size and identical(on_panel[rank(items, at)], items[at])
 
   filter_join(items[..at], items[at..], item => item.panel == panel)
+}
+
+proof fn its_row_obeys_switches(source: Flyer, column: Column, at: Int) {
+  require 0 <= at < source.items.size and column.is_for(source, source.items[at].panel)
+  claim column.frames.get(rank(source.items, at)) is some(frame)
+    and obeys_switches(source, at, frame)
+
+  (items, panel) = (source.items, source.items[at].panel)
+  rank_finds_it(items, at, panel)
+  filter_join(items[..at + 1], items[at + 1..], item => item.panel == panel)
+  prove if items[..at].all(other => other.panel != panel) { rank(items, at) == 0 }
+  prove if items[at + 1..].all(other => other.panel != panel) {
+    rank(items, at) == column.frames.size - 1
+  }
 }
 
 proof fn ranks_rise(items: [Item], earlier: Int, later: Int) {
@@ -329,7 +363,7 @@ fn height_on(all: [Placed], panel: Int) -> Int {
 // The drawings that were measured are the ones that are printed.
 data Column { zoom: Int, arts: List<Art>, frames: List<Area> }
 
-// All that `fit` says of a column, for one of a flyer's panels.
+// All that `fit` and `slide` say of a column, for one of a flyer's panels.
 spec fn Column.is_for(self, source: Flyer, panel: Int) -> Bool {
   opaque
   items = source.items.filter(item => item.panel == panel)
@@ -337,6 +371,12 @@ spec fn Column.is_for(self, source: Flyer, panel: Int) -> Bool {
     and @arts.size == items.size
     and @frames.size == items.size
     and are_in_order(@frames)
+    and reaches_margins(
+      @frames,
+      items.map(item => item.block),
+      room_on(source.sheet(), panel),
+      source.starts_at_top and panel != cover,
+    )
     and every row, item in items {
       is_inside(@frames[row], room_on(source.sheet(), panel))
         and @frames[row].width == room_on(source.sheet(), panel).width
@@ -516,9 +556,42 @@ fn stack(heights: [Int], room: Area) -> List<Area> {
   frames
 }
 
+spec fn reaches_margins(frames: [Area], contents: [Block], room: Area, is_from_top: Bool) -> Bool {
+  frames.size == contents.size and every at, block in contents {
+    if block.is_kept_at_foot {
+      frames[frames.size - 1].y + frames[frames.size - 1].height == room.y + room.height
+    } else {
+      if at == 0 and is_from_top { frames[0].y == room.y }
+    }
+  }
+}
+
 // Moves a panel's frames into the room that's left above and below them. A block that's kept at the
 // foot takes those below it along. This comes after `fit`, so it can't change any block's size.
 fn slide(frames: [Area], contents: [Block], room: Area, is_from_top: Bool) -> List<Area> {
+  proved require frames.size == contents.size and are_in_order(frames)
+  proved require every frame in frames { is_inside(frame, room) and frame.height >= 0 }
+  claim result.size == frames.size and are_in_order(result)
+  claim every at, frame in frames {
+    result[at] == Area { ..frame, y: result[at].y } and is_inside(result[at], room)
+  }
+
+  claim reaches_margins(result, contents, room, is_from_top)
+
+  // A block that's above all those that are kept at the foot moves only for the flyer's switch.
+  claim every at, frame in frames {
+    if not is_from_top and every above in 0..=at { not contents[above].is_kept_at_foot } {
+      result[at] == frame
+    }
+  }
+
+  // Every gap stays as it was, but for the one above the first block that's kept at the foot.
+  claim every at in 1..frames.size {
+    spec is_first_kept = contents[at].is_kept_at_foot
+      and every above in 0..at { not contents[above].is_kept_at_foot }
+    is_first_kept or result[at].y - result[at - 1].y == frames[at].y - frames[at - 1].y
+  }
+
   if frames.is_empty() { return [] }
   rise = if is_from_top { frames[0].y - room.y } else { 0 }
   drop = room.bottom() - frames[frames.size - 1].bottom()

@@ -201,9 +201,6 @@ pub fn Flyer.refold(edit self, fold: Fold, proposed: [Int]) {
 
   var earliest = cover + 1
   for at in 0..@items.size {
-    invariant @items.size == old @items.size
-    invariant every later in at..@items.size { @items[later] == (old @items)[later] }
-
     // The items that are done are in order, and none is past `earliest`.
     invariant every later in 0..at {
       @items[later].panel <= earliest

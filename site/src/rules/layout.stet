@@ -216,8 +216,6 @@ proof fn rank_finds_it(items: [Item], at: Int, panel: Int) {
 
   spec on_panel = items.filter(item => item.panel == panel)
   claim rank(items, at) < on_panel.size and identical(on_panel[rank(items, at)], items[at])
-
-  filter_join(items[..at], items[at..], item => item.panel == panel)
 }
 
 proof fn its_row_obeys_switches(source: Flyer, column: Column, at: Int) {
@@ -227,7 +225,8 @@ proof fn its_row_obeys_switches(source: Flyer, column: Column, at: Int) {
 
   (items, panel) = (source.items, source.items[at].panel)
   rank_finds_it(items, at, panel)
-  filter_join(items[..at + 1], items[at + 1..], item => item.panel == panel)
+
+  // The first and last of a panel's items have its column's first and last rows.
   prove if items[..at].all(other => other.panel != panel) { rank(items, at) == 0 }
   prove if items[at + 1..].all(other => other.panel != panel) {
     rank(items, at) == column.frames.size - 1
@@ -510,8 +509,6 @@ fn largest_setting(
 
   var fitting = setting_at(0, contents, room.width, headings, makes_room), too_large = 100
   while too_large - fitting.zoom > 1 {
-    invariant fitting.is_of(contents, room.width, headings, makes_room) and fitting.zoom >= 0
-
     tried = setting_at((fitting.zoom + too_large) / 2, contents, room.width, headings, makes_room)
     if tried.height() <= room.height { fitting = tried } else { too_large = tried.zoom }
   }
@@ -538,16 +535,12 @@ fn stack(heights: [Int], room: Area) -> List<Area> {
 
   var frames = List<Area>(), y = room.y + (spare - between * gaps) / 2
   for at, height in heights {
-    invariant frames.size == at
     invariant if all_fit {
       (every done in 0..at { frames[done].height == heights[done] })
         and (at == heights.size
           or y + heights[at..].sum() + between * (gaps - at) <= room.y + room.height)
     }
 
-    prove heights[at..].sum() == height + heights[at + 1..].sum()
-    prove if all_fit { heights[at + 1..].sum() >= 0 }
-    prove between * (gaps - at) >= 0
     frame = Area { ..room, y, height: height.clamp(0, room.bottom() - y) }
     frames.push(frame)
     y = min(frame.bottom() + between, room.bottom())

@@ -197,6 +197,7 @@ test "both last through a reload, a fold, Earlier flyers and a file, and follow 
   tab.click("Zigzag fold")
   expect_switches(tab, true)
 
+  expect tab.count(css(".at-foot")) == 1
   for template in ["Blank flyer", "Bakery sample", "Florist sample", "Bike shop sample"] {
     tab.click("New")
     tab.click(template)

@@ -68,3 +68,67 @@ README.md allows each of these, and I saw each happen.
 
 The owner has already accepted the limits on the zigzag's Back, the scissors' way in, a moved coupon's
 neighbors, undoing typing and mirroring, so they aren't listed again.
+
+## 2027-01-08, of 2424859
+
+The code is the same as in the review above, so I looked where that one didn't, and didn't try its bugs
+again. I drove the built page in Chromium. Touch, the input method and high contrast were its emulations.
+
+These showed nothing wrong:
+
+- Six runs of 150 random actions. Undo and Redo went back through every printout, and a reload kept the last.
+- A frozen tab, the browser's Back button, and a restart with a picture that only an earlier flyer has.
+- Editing and Undo while storage is full or blocked, Undo of a fold in the middle of a drag, and Delete
+  in the print dialog.
+- Every step of the folded preview in all four folds, and drags by touch.
+- The print styles with a large minimum font, and in high contrast.
+- Tabs, soft hyphens and odd spaces in text, odd lines of hours, and Ctrl+Z after an entry was cut.
+- Twelve pictures of 8 MB each. Typing kept up, and their file took 4 s to save and 13 s to open.
+
+### Bugs, worst first
+
+None of them loses a saved flyer.
+
+**1. On a phone, Print and a form's Done run off the screen.**
+
+- Input: open the page on a touch screen that's 360 pixels wide, and tap a block. It has to be a touch
+  screen, since a window of that width with a mouse is fine.
+- Right: the page fits, as the test "every fold fits a phone" says it does.
+- Seen: the page is 406 pixels wide, and scrolls sideways, at 320, 360, 375 and 390. At 360, half of Print
+  and of Done is cut off, with the right end of every field, while Remove shows whole. At 320, Done is
+  wholly off the screen.
+
+**2. In high contrast, the editor's words can't be read.**
+
+- Input: open the bakery sample with forced colors on, as Windows' contrast themes have them.
+- Right: each panel shows its words on its paper, as the folded preview and the printout still do.
+- Seen: the panels lose their color and their edges. In a light theme the cover's name and tagline are
+  white on white, so they seem to be gone. In a dark one, the offers, hours and address are dark brown on black.
+
+**3. Japanese that doesn't fit is cut silently if she leaves the form while it's still underlined.**
+
+- Input: put 55 characters in a coupon's Code. Enter 平日のみ有効です through an input method, and click
+  Done, or another block, without confirming it first.
+- Right: she's told that the end was left out, as she is if she confirms it or clicks another field.
+  README.md says that nothing that's typed is dropped silently.
+- Seen: the field shows all of it until the click. Then the code ends in 平日のみ有, and there's no message,
+  either once the form has closed or when she opens it again.
+
+### For the owner to decide
+
+README.md allows each of these, and I saw each happen.
+
+- **A new fold can take a kept coupon off the foot, and send a heading there.** Start a blank A4 roll with
+  Start panels at the top. Put a kept coupon on panel 2, a note on 3, and a note and four offers on 4, all
+  new. Choose Half. The coupon rises from 159.2 to 128.2, and panel 3's note goes under it, from 8.5 to
+  182.5. It looks like bug 2 above, but Move the coupon plays no part.
+- **So can a click in the tray,** though she chose no panel. With three notes on each other panel, a new
+  offer went under a lone kept coupon, and lifted it from 159.2 to 126.9.
+- **Delete removes the block that's selected, even if another has the focus.** Click "Hello, neighbor", Tab to
+  the croissant and press Delete. The note goes, with no message. Undo brings it back.
+- **Adding a block and removing it again forgets her other folds.** With the bakery, choose Half, add a note,
+  remove it and choose Roll. The coffee drawing and "Cinnamon bun" are on other panels than before.
+- **A new fold never relieves the Back.** A half fold with 13 offers there and a note on each inside panel
+  becomes a gate with all 13 on panel 8, which is too full, and four empty panels.
+- **A pasted line break of another kind isn't a break.** U+000B prints as an empty box, and U+2028 runs the
+  two lines together. There's no warning, though the editor shows both.

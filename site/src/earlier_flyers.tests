@@ -1,0 +1,91 @@
+// What stays under Earlier flyers, as one flyer takes the place of another.
+import json
+import test_tabs { BrowserTab, css, open_tab }
+import ./helpers { all_blocks, drop_picture, findings }
+import ./rules/blocks { Block }
+import ./rules/flyer { Flyer }
+import ./rules/helpers as rule_helpers { png }
+
+with test_tabs
+
+fn named(name: Str) -> Flyer {
+  var card = Flyer(:half)
+  card.append(Block(:headline, name), 0)
+  card
+}
+
+// This is what an older version of the page would have saved.
+fn showing(card: Flyer, earlier: List<Flyer> = []) -> BrowserTab {
+  tab = open_tab("/")
+  tab.set_frame_rate(4)
+  tab.store(:local, "flyer", json.encode(card))
+  tab.store(:local, "shelf", json.encode(earlier))
+  tab
+}
+
+fn choose_new(tab: BrowserTab, choice: Str) {
+  tab.click("New")
+  tab.click(choice)
+}
+
+fn open_file(tab: BrowserTab, contents: Str) {
+  tab.add_file("flyer.json", "application/json", contents.bytes)
+  tab.type(css("header input[type=file]"), "flyer.json")
+}
+
+const entry = "[role=menu] [role=menu] [role=menuitem]"
+
+// The names in the list, newest first.
+fn listed(tab: BrowserTab) -> List<Text> {
+  tab.click("New")
+  var names = List<Text>()
+  if tab.is_visible("Earlier flyers") {
+    tab.click("Earlier flyers")
+    names = tab.texts(css(entry)).map(label => Text(label.cut_text(" (").0))
+    tab.press("escape")
+  }
+
+  tab.press("escape")
+  names
+}
+
+fn open_newest(tab: BrowserTab, name: Str) {
+  choose_new(tab, "Earlier flyers")
+  at = tab.texts(css(entry)).find_where(label => label.starts_with(name))
+    else panic("{name} isn't listed")
+  tab.click(css("{entry}:nth-of-type({at + 1})"))
+}
+
+// Adds a letter to the name on the cover.
+fn type_a_letter(tab: BrowserTab) {
+  tab.press_in(css("[data-paper='1'] .block"), "enter")
+  tab.press_in("Name", "end")
+  tab.press("x")
+  tab.click("Done")
+}
+
+test "going back and forth between two flyers doesn't push out a third, or its picture" {
+  set_time_limit(240s)
+  tab = showing(named("Christmas"))
+  drop_picture(tab, "tree.png", png(1200, 800), 2)
+  for name in ["Lunch", "Dinner"] { open_file(tab, json.encode(named(name))) }
+  expect listed(tab) == ["Lunch", "Christmas"]
+
+  for visit in 1..=25 {
+    open_newest(tab, if visit % 2 == 1 { "Lunch" } else { "Dinner" })
+    type_a_letter(tab)
+    if visit is 10 | 25 { tab.reload() }
+  }
+
+  expect listed(tab).size == 21 and listed(tab).last() == "Christmas"
+  open_newest(tab, "Christmas")
+  expect all_blocks(tab) == ["Christmas", "tree.png"] and findings(tab) == []
+  expect tab.count(css("[data-paper='2'] image")) == 1
+}
+
+test "a list of 20 flyers that an older page saved loses just its oldest to another" {
+  names = List.filled_by(20, at => "Shop {at}")
+  tab = showing(named("Open"), earlier: names.map(name => named(name)))
+  choose_new(tab, "Blank flyer")
+  expect listed(tab) == ["Open"] + names[..19]
+}

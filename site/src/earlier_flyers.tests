@@ -49,6 +49,10 @@ fn listed(tab: BrowserTab) -> List<Text> {
   names
 }
 
+fn saved_list(tab: BrowserTab) -> List<Flyer> {
+  json.decode<List<Flyer>>(tab.stored(:local, "shelf") else panic("no list was saved"))
+}
+
 fn open_newest(tab: BrowserTab, name: Str) {
   choose_new(tab, "Earlier flyers")
   at = tab.texts(css(entry)).find_where(label => label.starts_with(name))
@@ -88,4 +92,64 @@ test "a list of 20 flyers that an older page saved loses just its oldest to anot
   tab = showing(named("Open"), earlier: names.map(name => named(name)))
   choose_new(tab, "Blank flyer")
   expect listed(tab) == ["Open"] + names[..19]
+}
+
+type Arrival = blank | sample | its_own_file | from_the_list
+
+test "only a flyer that's opened from the list is the same one, through Undo and reloads" {
+  set_time_limit(120s)
+  arrival = each(Arrival.all)
+  tab = showing(named("Lunch"))
+  type_a_letter(tab)
+  tab.click("Save to a file")
+  choose_new(tab, "Blank flyer")
+  for _ in 0..2 { tab.click("Undo") }
+  tab.click("Fern")
+  match arrival {
+    :blank => choose_new(tab, "Blank flyer")
+    :sample => choose_new(tab, "Florist sample")
+    :its_own_file => open_file(tab, tab.downloads()[0].text())
+    :from_the_list => open_newest(tab, "Lunchx")
+  }
+
+  tab.reload()
+  tab.press_in("Add note", "enter")
+  tab.click("Gate fold")
+  choose_new(tab, "Blank flyer")
+  flyers = saved_list(tab).map(card => card.identity())
+  expect flyers.size == 3 and flyers[1] == flyers[2]
+  expect (flyers[0] == flyers[1]) == (arrival == :from_the_list)
+}
+
+test "each entry that an older page saved is a flyer of its own, and stays so once it's changed" {
+  tab = showing(Flyer(:half), earlier: [named("Lunch"), named("Lunch menu")])
+  open_newest(tab, "Lunch menu")
+  tab.reload()
+  type_a_letter(tab)
+  choose_new(tab, "Blank flyer")
+  expect listed(tab) == ["Lunch menux", "Lunch", "Lunch menu"]
+  flyers = saved_list(tab).map(card => card.identity())
+  expect flyers[0] == flyers[2] and flyers[0] != flyers[1]
+}
+
+test "the bakery that stands in for a missing flyer is another one each time" {
+  tab = open_tab("/")
+  for name in ["Mine", "Yours"] {
+    tab.press_in("Edit Early Bird Bakery", "enter")
+    tab.type("Name", name)
+    choose_new(tab, "Blank flyer")
+    tab.store(:local, "flyer", none)
+    tab.reload()
+  }
+
+  expect saved_list(tab)[0].identity() != saved_list(tab)[1].identity()
+}
+
+test "files that are opened again and again are each listed once" {
+  tab = showing(named("Christmas"))
+  for name in ["Lunch", "Dinner", "Lunch", "Dinner", "Lunch"] {
+    open_file(tab, json.encode(named(name)))
+  }
+
+  expect listed(tab) == ["Dinner", "Lunch", "Christmas"]
 }

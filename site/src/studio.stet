@@ -1,5 +1,6 @@
 // The flyer that's being made, which is saved in the browser, and the changes that the views can
 // ask for.
+import page
 import storage
 import extra/undo { History }
 import widgets/toasts
@@ -17,7 +18,9 @@ import ./rules/shelf
 import ./rules/themes { Theme }
 import ./rules/two_tabs
 
-live store = storage.slot("flyer", samples.bakery(), on.outside_change: follow_other_tab())
+var first_flyer = as_another(samples.bakery())
+
+live store = storage.slot("flyer", @first_flyer, on.outside_change: follow_other_tab())
 live shelf_store = storage.slot("shelf", List<Flyer>())
 
 // Each flyer that comes onto the page gets a number, which it keeps through edits and Undo.
@@ -34,7 +37,7 @@ var typing_in: Int? = none
 pub live can_undo = @history.can_undo()
 pub live can_redo = @history.can_redo()
 
-pub live draft = @store.value
+pub live draft = @store.value.known_as(@store.value.identity())
 pub live earlier_flyers = @shelf_store.value
 pub live sheet = @draft.sheet()
 pub live theme = @draft.theme
@@ -60,6 +63,9 @@ fn number_new_flyer() {
   @flyers_seen += 1
   @flyer_number = @flyers_seen
 }
+
+// A blank flyer, a sample or a file is never a version of an earlier flyer, however like one it is.
+pub fn as_another(card: Flyer) -> Flyer { card.known_as(page.uuid()) }
 
 fn save(card: Flyer) {
   @store.set(card)
@@ -246,6 +252,7 @@ pub fn may_need_picture(digest: Str) -> Bool {
 }
 
 pub fn open(other: Flyer) {
+  opened = other.known_as(other.identity())
   @store.read_again()
   replaced = copy @draft
   if shelf.is_worth_keeping(replaced) {
@@ -255,7 +262,7 @@ pub fn open(other: Flyer) {
     })
   }
 
-  change(it => it.replace_with(other))
+  change(it => it.replace_with(opened))
   number_new_flyer()
   select(none)
 }
@@ -264,5 +271,5 @@ pub fn open(other: Flyer) {
 pub fn start_from(take template: Flyer) {
   template.paper = @draft.paper
   template.weight = @draft.weight
-  open(template)
+  open(as_another(template))
 }

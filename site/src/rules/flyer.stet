@@ -1,5 +1,7 @@
 // A flyer's blocks, in the order that a customer finds them, and the changes that can be made.
+import codec
 import json { Json }
+import sha256
 import ./blocks { Block }
 import ./folds { Fold }
 import ./images { Image }
@@ -22,6 +24,8 @@ pub type Flyer {
   // For each number of panels that has been tried, the panel that each item was on. It's forgotten
   // when a block is added, moved or removed.
   arrangements: Map<Int, List<Int>> = Map(),
+  // Older versions of the page saved none.
+  given_identity: Text? = none,
 }
   // Every block is on a panel that this fold has.
   claim every item in @items { 0 <= item.panel < @fold.panel_count() and item.id < @next_id }
@@ -38,6 +42,16 @@ pub Flyer is Json
 Item is Json
 
 pub fn Flyer.new(fold: Fold) -> Flyer { Flyer { fold } }
+
+// Which flyer this is a version of. One that has been given no identity is known by all that it
+// holds, so it has to be given that identity before it's changed.
+pub fn Flyer.identity(self) -> Text {
+  @given_identity else codec.hex(sha256.sha256(json.encode(self))[..16])
+}
+
+pub fn Flyer.known_as(self, identity: Str) -> Flyer {
+  Flyer { ..self, given_identity: Text(identity) }
+}
 
 pub fn Flyer.sheet(self) -> Sheet { Sheet { fold: @fold, paper: @paper, weight: @weight } }
 
@@ -57,8 +71,10 @@ pub fn Flyer.images(self) -> Set<Image> {
   Set.of(@items.filter_map(item => item.block.image()))
 }
 
+// It's the same flyer, with the same choices.
 pub spec fn Flyer.has_settings_of(self, other: Flyer) -> Bool {
-  @paper == other.paper
+  @given_identity == other.given_identity
+    and @paper == other.paper
     and @weight == other.weight
     and @theme == other.theme
     and @starts_at_top == other.starts_at_top

@@ -47,7 +47,7 @@ action open_file(file: File) {
     arrivals.push((await picture_copies.from_kept(image, bytes)) else continue)
   }
 
-  await pictures.keep(arrivals, () => reopen(contents.flyer)) catch _ {
+  await pictures.keep(arrivals, () => reopen(studio.as_another(contents.flyer))) catch _ {
     reason = "the browser has no room to keep its pictures"
     toasts.show("That flyer wasn't opened, because {reason}.", kind: :error, duration: 9s)
   }

@@ -4,19 +4,22 @@ import unicode
 import ./flyer { Flyer }
 import ./samples
 
-const most_flyers = 20
+const recent_entries = 20
+const recent_flyers = 20
 
-// Whether no entry before this one is a version of the same flyer.
-spec fn is_newest(shelf: [Flyer], at: Int) -> Bool {
-  every earlier in 0..at { shelf[earlier].identity() != shelf[at].identity() }
+// Whether this is the newest entry of some other flyer than `replaced`.
+spec fn is_newest_of_other(shelf: [Flyer], at: Int, replaced: Flyer) -> Bool {
+  shelf[at].identity() != replaced.identity()
+    and every earlier in 0..at { shelf[earlier].identity() != shelf[at].identity() }
 }
 
 // How many different flyers the first entries have, apart from `replaced`.
 spec fn others_before(shelf: [Flyer], end: Int, replaced: Flyer) -> Int {
-  range_list(0, end)
-    .count(at => is_newest(shelf, at) and shelf[at].identity() != replaced.identity())
+  range_list(0, end).count(at => is_newest_of_other(shelf, at, replaced))
 }
 
+// The shelf keeps its newest entries, and also the newest entry of each of its last flyers, so that
+// many versions of one flyer can't push out another.
 pub fn put(edit shelf: List<Flyer>, replaced: Flyer) {
   claim shelf.first() == replaced
 
@@ -26,16 +29,37 @@ pub fn put(edit shelf: List<Flyer>, replaced: Flyer) {
   // Nor does it push out the newest entry of any of the last 19 other flyers, however many versions
   // have come since.
   claim every at, entry in old shelf {
-    if is_newest(old shelf, at)
-        and entry.identity() != replaced.identity()
-        and others_before(old shelf, at, replaced) < 19 {
+    if is_newest_of_other(old shelf, at, replaced) and others_before(old shelf, at, replaced) < 19 {
       shelf.has(entry)
     }
   }
 
-  if shelf.find(replaced) is some(at) { _ = shelf.remove(at) }
-  shelf.insert(0, replaced)
-  shelf.truncate(most_flyers)
+  var kept: List<Flyer> = [replaced], flyers = Set.of([replaced.identity()])
+  for at, entry in shelf {
+    invariant every identity: Text {
+      flyers.has(identity)
+        == (identity == replaced.identity()
+          or any done in 0..at { shelf[done].identity() == identity })
+    }
+
+    invariant flyers.size == 1 + others_before(shelf, at, replaced)
+    invariant kept.first() == replaced and kept.size <= at + 1
+    invariant every done in 0..at {
+      if done < 19
+          or (is_newest_of_other(shelf, done, replaced)
+            and others_before(shelf, done, replaced) < 19) {
+        kept.has(shelf[done])
+      }
+    }
+
+    is_new_flyer = flyers.add(entry.identity())
+    if entry == replaced { continue }
+    if kept.size < recent_entries or (is_new_flyer and flyers.size <= recent_flyers) {
+      kept.push(entry)
+    }
+  }
+
+  shelf = kept
 }
 
 // The entry that can stand for `card`, so that it isn't listed twice. A flyer that isn't on the

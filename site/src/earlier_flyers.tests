@@ -1,7 +1,7 @@
 // What stays under Earlier flyers, as one flyer takes the place of another.
 import json
 import test_tabs { BrowserTab, css, open_tab }
-import ./helpers { all_blocks, drop_picture, findings }
+import ./helpers { all_blocks, drop_picture, findings, messages }
 import ./rules/blocks { Block }
 import ./rules/flyer { Flyer }
 import ./rules/helpers as rule_helpers { png }
@@ -152,4 +152,81 @@ test "files that are opened again and again are each listed once" {
   }
 
   expect listed(tab) == ["Dinner", "Lunch", "Christmas"]
+}
+
+const chromium_quota = 5 * 1024 * 1024
+const question = "Go on without keeping your flyer?"
+
+// Fills the storage as another page of the site might, until this many characters are free. Up to
+// 200 of those go to keys that a test can't list.
+fn leave_room(tab: BrowserTab, free: Int) {
+  others = tab.stored_keys(:local).filter(key => key != "filler")
+  used = others.sum(key => key.size + (tab.stored(:local, key)?.char_count() else 0))
+  tab.store(:local, "filler", "x".repeat(chromium_quota - used - "filler".size - free))
+}
+
+type Other = blank | florist | earlier | file
+
+fn open_other(tab: BrowserTab, other: Other) {
+  match other {
+    :blank => choose_new(tab, "Blank flyer")
+    :florist => choose_new(tab, "Florist sample")
+    :earlier => open_newest(tab, "Lunch")
+    :file => open_file(tab, json.encode(named("Dinner")))
+  }
+}
+
+// The bakery is renamed "Mine", and Lunch is in the list.
+fn with_mine() -> BrowserTab {
+  tab = showing(named("Lunch"))
+  choose_new(tab, "Bakery sample")
+  tab.reload()
+  tab.press_in("Edit Early Bird Bakery", "enter")
+  tab.type("Name", "Mine")
+  tab
+}
+
+test "with no room to keep her flyer she's asked first, and saying no changes nothing" {
+  set_time_limit(120s)
+  tab = with_mine()
+  leave_room(tab, 2000)
+  saved = ["flyer", "shelf"].map(key => tab.stored(:local, key))
+  open_other(tab, each(Other.all))
+  expect tab.is_visible(question) and tab.has_text(css("dialog"), "Save to a file")
+  expect all_blocks(tab).has("Mine")
+  for key in ["ctrl+z", "delete"] { tab.press(key) }
+  tab.click("Cancel")
+  expect listed(tab) == ["Lunch"] and messages(tab) == [] and tab.value("Name") == "Mine"
+  expect not tab.screen().contains("couldn't be saved")
+  expect ["flyer", "shelf"].map(key => tab.stored(:local, key)) == saved
+  tab.reload()
+  expect all_blocks(tab).has("Mine")
+}
+
+test "saying yes opens the other flyer, and leaves the list as it was" {
+  set_time_limit(120s)
+  (other, first_block) = each<(Other, Text?)>(
+    (Other.blank, none),
+    (Other.florist, "Picture: flower"),
+    (Other.earlier, "Lunch"),
+    (Other.file, "Dinner"),
+  )
+
+  tab = with_mine()
+  leave_room(tab, 2000)
+  open_other(tab, other)
+  tab.click("Go on without it")
+  expect all_blocks(tab).first() == first_block and listed(tab) == ["Lunch"]
+  tab.reload()
+  expect all_blocks(tab).first() == first_block and listed(tab) == ["Lunch"]
+}
+
+test "nothing is asked if there's room to spare, or only an unchanged sample to lose" {
+  set_time_limit(120s)
+  tab = with_mine()
+  leave_room(tab, 6000)
+  choose_new(tab, "Florist sample")
+  leave_room(tab, 300)
+  choose_new(tab, "Blank flyer")
+  expect not tab.is_visible(question) and all_blocks(tab) == [] and listed(tab) == ["Mine", "Lunch"]
 }

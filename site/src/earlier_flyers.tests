@@ -1,5 +1,7 @@
 // What stays under Earlier flyers, as one flyer takes the place of another.
+import codec
 import json
+import sha256
 import test_tabs { BrowserTab, css, open_tab }
 import ./helpers { all_blocks, drop_picture, findings, messages }
 import ./rules/blocks { Block }
@@ -229,4 +231,114 @@ test "nothing is asked if there's room to spare, or only an unchanged sample to 
   leave_room(tab, 300)
   choose_new(tab, "Blank flyer")
   expect not tab.is_visible(question) and all_blocks(tab) == [] and listed(tab) == ["Mine", "Lunch"]
+}
+
+// The first name on each flyer that a later visit would find.
+fn saved_names(tab: BrowserTab) -> List<Text> {
+  card = json.decode<Flyer>(tab.stored(:local, "flyer") else panic("no flyer was saved"))
+  ([card] + saved_list(tab)).filter_map(it => it.items.first()?.block.title)
+}
+
+fn with_notes(name: Str, count: Int) -> Flyer {
+  var card = named(name)
+  for at in 0..count { card.append(Block(:note, "Note"), 1 + at % 3) }
+  card
+}
+
+test "however little room there is, no saved flyer is lost unless she agrees" {
+  set_time_limit(240s)
+  (other, note_count) = (each(Other.all), each(0, 6))
+
+  // Lunch is the oldest in a full list, and grows when it's opened, since its blocks get longer
+  // ids.
+  mine = with_notes("Mine", note_count).numbered_from(1_000_000_000_000)
+  others = List.filled_by(19, at => "Shop {at}")
+  earlier = others.map(name => named(name)) + [with_notes("Lunch", 3)]
+  tab = showing(mine)
+  var answers = Set<Bool>()
+  for free in [200, 240, 280, 320, 360, 400, 800, 1200, 6000] {
+    tab.store(:local, "filler", none)
+    tab.store(:local, "flyer", json.encode(mine))
+    tab.store(:local, "shelf", json.encode(earlier))
+    leave_room(tab, free)
+    tab.reload()
+    open_other(tab, other)
+    is_asked = tab.is_visible(question)
+    answers.add(is_asked)
+    if is_asked { tab.click("Cancel") }
+
+    // Lunch may go only as the twenty-first flyer, and not if it's the one that she opened.
+    names = saved_names(tab)
+    expect (["Mine"] + others).all(name => names.has(name))
+    expect names.has("Lunch") or (not is_asked and other != :earlier)
+  }
+
+  expect answers.has(false) and (answers.has(true) or note_count == 0)
+}
+
+test "a tab whose save has failed doesn't save over a flyer that another tab has started since" {
+  set_time_limit(120s)
+  tab = showing(named("Mine"), earlier: [named("Lunch")])
+  leave_room(tab, 200)
+  tab.press_in("Add note", "enter")
+  expect tab.screen().contains("couldn't be saved")
+  tab.store(:local, "filler", none)
+  tab.store(:local, "flyer", json.encode(named("Theirs")))
+  if each(true, false) { tab.click("Gate fold") } else { choose_new(tab, "Blank flyer") }
+  expect saved_names(tab).has("Theirs")
+}
+
+test "her yes is only for the flyer that she was asked about" {
+  set_time_limit(120s)
+  tab = with_mine()
+  leave_room(tab, 300)
+  choose_new(tab, "Blank flyer")
+  theirs = (tab.stored(:local, "flyer") else panic("it's saved")).replace("Mine", "Ours")
+  tab.store(:local, "flyer", theirs, is_heard: each(true, false))
+  tab.click("Go on without it")
+  expect tab.is_visible(question) and all_blocks(tab).has("Ours")
+  tab.click("Cancel")
+  expect tab.stored(:local, "flyer") == theirs
+}
+
+test "her flyer is kept after all if room has been made by the time that she says yes" {
+  set_time_limit(120s)
+  tab = with_mine()
+  leave_room(tab, 2000)
+  choose_new(tab, "Blank flyer")
+  tab.store(:local, "filler", none)
+  tab.click("Go on without it")
+  tab.reload()
+  expect all_blocks(tab) == [] and listed(tab) == ["Mine", "Lunch"]
+}
+
+test "she's asked if the browser refuses every save, and Escape is a no" {
+  tab = with_mine()
+  tab.set_storage_full(true)
+  choose_new(tab, "Blank flyer")
+  expect tab.is_visible(question)
+  tab.press("escape")
+  expect all_blocks(tab).has("Mine") and listed(tab) == ["Lunch"]
+  tab.set_storage_full(false)
+  choose_new(tab, "Blank flyer")
+  expect saved_list(tab).map(card => card.items.size) == [16, 1]
+}
+
+test "a file's pictures are stored only if she goes on" {
+  set_time_limit(120s)
+  source = open_tab("/", browser: "laptop")
+  drop_picture(source, "tree.png", png(1200, 800), 2)
+  source.click("Save to a file")
+  key = "picture/{codec.hex(sha256.sha256(png(1200, 800)))}"
+
+  tab = with_mine()
+  leave_room(tab, 2000)
+  for answer in ["Cancel", "Go on without it"] {
+    open_file(tab, source.downloads()[0].text())
+    tab.click(answer)
+    expect (tab.stored_file(key) is none) == (answer == "Cancel")
+  }
+
+  tab.reload()
+  expect tab.count(css("[data-paper='2'] image")) == 1
 }

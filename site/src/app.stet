@@ -1,4 +1,5 @@
 import icons { Icon }
+import widgets/dialog
 import widgets/shortcuts
 import widgets/toasts
 import widgets/tooltips
@@ -37,6 +38,7 @@ view Page() {
         }
         <Warnings/>
       </aside>
+      <dialog.ConfirmDialog/>
       <toasts.ToastList/>
       <tooltips.Tooltips/>
     </div>

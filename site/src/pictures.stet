@@ -99,7 +99,7 @@ fn free_if_unused(digest: Str, file: File) {
 }
 
 // Stores new pictures, and then makes the change that uses them. If either fails, nothing is kept.
-pub fn keep(arrivals: [PictureCopy], use_them: fn() fails Refusal) {
+pub fn keep<E>(arrivals: [PictureCopy], use_them: fn() fails E | Refusal) {
   var added = List<PictureCopy>()
   {
     for arrival in arrivals {

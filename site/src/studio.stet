@@ -21,7 +21,7 @@ import ./rules/two_tabs
 var first_flyer = as_another(samples.bakery())
 
 live store = storage.slot("flyer", @first_flyer, on.outside_change: follow_other_tab())
-live shelf_store = storage.slot("shelf", List<Flyer>())
+live shelf_store = storage.slot("shelf", List<Flyer>(), shows_notice: false)
 
 // Each flyer that comes onto the page gets a number, which it keeps through edits and Undo.
 var flyers_seen = 0
@@ -67,8 +67,9 @@ fn number_new_flyer() {
 // A blank flyer, a sample or a file is never a version of an earlier flyer, however like one it is.
 pub fn as_another(card: Flyer) -> Flyer { card.known_as(page.uuid()) }
 
+// Once a save has failed, this tab hears nothing of what others save. `set` would write over that.
 fn save(card: Flyer) {
-  @store.set(card)
+  @store.change(it => it = copy card)
   @last_shown = card
 }
 
@@ -251,25 +252,50 @@ pub fn may_need_picture(digest: Str) -> Bool {
     or shelf.needs_picture(@draft, @earlier_flyers, digest)
 }
 
-pub fn open(other: Flyer) {
-  opened = other.known_as(other.identity())
+pub data NoRoomToKeep { card: Flyer }
+
+// If her flyer can't be kept, this fails and changes nothing, unless she has `given_up` that very
+// one.
+pub fn open(other: Flyer, given_up: Flyer?) {
   @store.read_again()
-  replaced = copy @draft
-  if shelf.is_worth_keeping(replaced) {
-    @shelf_store.change(it => {
-      kept = shelf.twin_of(it, replaced) else replaced
-      shelf.put(edit it, kept)
-    })
+  if not keep_and_replace(other) {
+    if @draft != given_up { fail NoRoomToKeep { card: copy @draft } }
+    replace(other)
   }
 
-  change(it => it.replace_with(opened))
   number_new_flyer()
   select(none)
 }
 
-// The paper stays as it is, since that's what the owner has in her printer.
-pub fn start_from(take template: Flyer) {
-  template.paper = @draft.paper
-  template.weight = @draft.weight
-  open(as_another(template))
+fn replace(other: Flyer) {
+  apply(it => it.replace_with(other.known_as(other.identity())))
+}
+
+// Returns false if there's no room, and then nothing has changed.
+fn keep_and_replace(other: Flyer) -> Bool {
+  (replaced, steps) = (copy @draft, copy @history)
+  if not shelf.is_worth_keeping(replaced) {
+    replace(other)
+    return true
+  }
+
+  earlier = @shelf_store.change(it => {
+    before = copy it
+    kept = shelf.twin_of(it, replaced) else replaced
+    shelf.put(edit it, kept)
+    before
+  })
+
+  if not @shelf_store.has_failed {
+    replace(other)
+
+    // If hers has pushed out the one that she's opening, that's lost unless it's saved on the page.
+    is_pushed_out = earlier.has(other) and not @earlier_flyers.has(other)
+    if not (is_pushed_out and @store.has_failed) { return true }
+    @history = steps
+    save(replaced)
+  }
+
+  @shelf_store.change(it => it = copy earlier)
+  false
 }

@@ -2,6 +2,7 @@
 import browser
 import icons { Icon }
 import uploads
+import widgets/dialog
 import widgets/menus
 import widgets/toasts
 import ../picture_copies { PictureCopy }
@@ -10,18 +11,52 @@ import ../rules/flyer { Flyer }
 import ../rules/flyer_file
 import ../rules/samples
 import ../rules/shelf
-import ../studio
+import ../studio { NoRoomToKeep }
 
-const way_back = "Undo brings back the one that you had."
+// Opens a flyer, once its pictures are stored. She's asked first if there's no room to keep hers.
+fn open(other: Flyer, news: Str, arrivals: [PictureCopy] = []) {
+  var given_up: Flyer? = none
+  loop {
+    await pictures.keep(arrivals, () => studio.open(other, given_up)) catch problem {
+      NoRoomToKeep(hers) = problem else {
+        reason = "the browser has no room to keep its pictures"
+        toasts.show("That flyer wasn't opened, because {reason}.", kind: :error, duration: 9s)
+        return
+      }
 
-fn start(template: Flyer) {
-  studio.start_from(template)
-  toasts.show("This is a new flyer. {way_back}")
+      if not await agrees_to_lose_hers() { return }
+      given_up = hers.card
+      continue
+    }
+
+    return toasts.show("{news} Undo brings back the one that you had.")
+  }
 }
 
-fn reopen(saved: Flyer) {
-  studio.open(saved)
-  toasts.show("The flyer is open. {way_back}")
+fn agrees_to_lose_hers() -> Bool {
+  await dialog.confirm(
+    "Go on without keeping your flyer?",
+    detail: "The browser has no room to keep it under Earlier flyers, so it would be lost. "
+      + "To keep it, cancel and use Save to a file first.",
+    accept: "Go on without it",
+    is_destructive: true,
+  )
+}
+
+// The paper stays as it is, since that's what the owner has in her printer.
+action start(template: Flyer) {
+  queue if running
+
+  var card = studio.as_another(template)
+  card.paper = studio.draft.paper
+  card.weight = studio.draft.weight
+  await open(card, "This is a new flyer.")
+}
+
+action reopen(earlier: Flyer) {
+  queue if running
+
+  await open(earlier, "The flyer is open.")
 }
 
 action download() {
@@ -47,10 +82,7 @@ action open_file(file: File) {
     arrivals.push((await picture_copies.from_kept(image, bytes)) else continue)
   }
 
-  await pictures.keep(arrivals, () => reopen(studio.as_another(contents.flyer))) catch _ {
-    reason = "the browser has no room to keep its pictures"
-    toasts.show("That flyer wasn't opened, because {reason}.", kind: :error, duration: 9s)
-  }
+  await open(studio.as_another(contents.flyer), "The flyer is open.", arrivals: arrivals)
 }
 
 pub view DocumentButtons() {

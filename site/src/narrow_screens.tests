@@ -1,5 +1,9 @@
 // The page fits any screen from 320 pixels up. Controls are larger on one that's touched.
+import json
 import test_tabs { BrowserTab, css, open_blank_tab }
+import ./rules/blocks { Block, Kind }
+import ./rules/flyer { Flyer }
+import ./rules/helpers { photo }
 
 with test_tabs
 
@@ -35,4 +39,51 @@ test "Print, Done, Remove and each field show whole on a phone" {
   for control in ["Done", "Remove", "Name", "Description", "Price", "Panel"] {
     expect_whole(tab, width, control)
   }
+}
+
+const controls =
+  css("button, select, textarea, input:not([type=file]), dialog, [role=menu], .toast, .paper")
+
+// It has every kind of block, a picture of hers, the longest words and several warnings.
+fn awkward_flyer() -> Flyer {
+  var card = Flyer(:gate)
+  card.paper = :legal
+  card.append(Block(:headline, "W".repeat(80)), 0)
+  for at, kind in Kind.all { card.append(kind.example(), 1 + at) }
+  card.append(Kind.coupon.example(), 5)
+  card.append(Block(:hours, "Open daily"), 7)
+  card.append(photo(600, 400), 0)
+  card
+}
+
+test "no control runs off any screen of the page, whether it's touched or not" {
+  set_time_limit(240s)
+
+  // These are the narrowest, and the first of each of the style sheets' wider layouts.
+  (width, is_touched) = (each(320, 705, 993), each(true, false))
+  tab = open_on(width, is_touched)
+  tab.store(:local, "flyer", json.encode(awkward_flyer()))
+  tab.store(:local, "shelf", json.encode(List.filled(39, awkward_flyer())))
+  tab.set_storage_full(true)
+  expect_whole(tab, width, controls)
+  for step in [
+    "Print…", "Cancel", "New", "Earlier flyers", css("[role=menuitem]:nth-of-type(39)"),
+  ] {
+    tab.click(step)
+    expect_whole(tab, width, controls)
+  }
+
+  tab.click("Cancel")
+  tab.set_storage_full(false)
+  tab.click("Move the coupon")
+  for item in awkward_flyer().items {
+    tab.press_in(css("#block-{item.id}"), "enter")
+    expect_whole(tab, width, controls)
+    expect not tab.overflows_horizontally(css("aside, #editor"))
+  }
+
+  tab.click("Done")
+  tab.click("Flat sheet")
+  expect_whole(tab, width, controls)
+  expect not tab.overflows_horizontally(css("aside"))
 }

@@ -16,6 +16,7 @@
 }
 
 h2 { margin: 0; font-size: 1.15rem }
+[role="alertdialog"] h2 { margin-bottom: 1rem }
 label.inline { display: grid; grid-template-columns: 5rem minmax(0, 1fr); align-items: center }
 label.inline > * { grid-area: 1 / 2; margin: 0 }
 

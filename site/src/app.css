@@ -15,7 +15,7 @@ header {
 
 h1 { display: flex; align-items: center; gap: 0.5rem; margin: 0 auto 0 0; font-size: 1.35rem }
 h1 :global(svg) { color: var(--primary-text) }
-.tools { display: flex; justify-content: space-between; gap: 0.4rem }
+.tools { display: flex; flex-wrap: wrap; justify-content: space-between; gap: 0.4rem }
 
 main { grid-column: 1; display: grid; align-content: start; gap: 0.75rem; padding: 0 1rem 1rem }
 
@@ -44,6 +44,11 @@ aside {
 @media (max-width: 44rem) {
   h1 { min-height: 2rem; font-size: 1.2rem }
   .tools { flex-basis: 100% }
+}
+
+/* Here Print may need a row to itself, since buttons are larger on a touch screen. */
+@media (max-width: 27rem) {
+  .tools > :global(.primary) { flex-grow: 1 }
 }
 
 @media print {

@@ -66,6 +66,7 @@ test "no control runs off any screen of the page, whether it's touched or not" {
   tab.store(:local, "shelf", json.encode(List.filled(39, awkward_flyer())))
   tab.set_storage_full(true)
   expect_whole(tab, width, controls)
+  expect not tab.overflows_horizontally(css(".steps, .steps button, .fold-picker"))
   for step in [
     "Print…", "Cancel", "New", "Earlier flyers", css("[role=menuitem]:nth-of-type(39)"),
   ] {
@@ -75,7 +76,7 @@ test "no control runs off any screen of the page, whether it's touched or not" {
 
   tab.click("Cancel")
   tab.set_storage_full(false)
-  tab.click("Move the coupon")
+  tab.click(css(".finding:first-of-type button", text: "Move the coupon"))
   for item in awkward_flyer().items {
     tab.press_in(css("#block-{item.id}"), "enter")
     expect_whole(tab, width, controls)
@@ -86,4 +87,6 @@ test "no control runs off any screen of the page, whether it's touched or not" {
   tab.click("Flat sheet")
   expect_whole(tab, width, controls)
   expect not tab.overflows_horizontally(css("aside"))
+  views = tab.bounding_box(css("[role=tablist]"))
+  expect tab.bounding_boxes(css(".flat button")).all(zoom => zoom.x + zoom.width <= views.x)
 }

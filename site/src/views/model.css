@@ -60,6 +60,15 @@ small { margin-top: 0.3rem; color: inherit; font-size: 0.75rem; text-align: cent
 @media (max-width: 44rem) {
   .model { grid-template: minmax(0, 1fr) auto / minmax(0, 1fr); padding-top: 2.5rem }
   .steps { display: flex; justify-content: space-evenly; padding: 0.25rem }
-  .step { flex-direction: column; gap: 0.2rem; padding: 0.4rem 0.2rem; font-size: 0.75rem }
+  .step {
+    flex-direction: column;
+    flex-shrink: 1;
+    gap: 0.2rem;
+    padding: 0.4rem 0.2rem;
+    font-size: 0.75rem;
+    text-align: center;
+    white-space: normal;
+  }
+
   .play, small { display: none }
 }

@@ -50,3 +50,8 @@
   .stage { grid-template: auto 22rem / minmax(0, 1fr) }
   .stage:has(.flat) { grid-template-rows: auto 41rem }
 }
+
+/* This leaves room for the zoom buttons. */
+@media (max-width: 22rem) {
+  .stage :global([role="tab"]) { padding-inline: 0.4rem; font-size: 0.9rem }
+}

@@ -1,0 +1,113 @@
+#!/usr/bin/env python3
+"""Checks by their pixels that the panels she edits can be read with forced colors on.
+
+A page test can't force colors, or see what the browser paints.
+"""
+import base64
+import collections
+import json
+import sys
+
+sys.dont_write_bytecode = True
+from slow_pictures import result_of
+from two_pages import check_in_chromium
+
+BROWN, WHITE = (0x4A, 0x23, 0x18), (255, 255, 255)
+LOAF = "[data-block='Country loaf']"
+
+
+def emulate(browser, scheme, is_forced):
+    features = {
+        "forced-colors": "active" if is_forced else "none",
+        "prefers-color-scheme": scheme,
+        "prefers-reduced-motion": "reduce",
+    }
+    browser.call(
+        "Emulation.setEmulatedMedia",
+        features=[{"name": name, "value": value} for name, value in features.items()],
+    )
+
+
+def pixels(browser, selector, margin=0):
+    """For each match, the rows of colors on the screen there and `margin` pixels around it."""
+    screen = browser.call("Page.captureScreenshot")["data"]
+    matches = result_of(browser, f"""(async () => {{
+      const bytes = Uint8Array.from(atob('{screen}'), letter => letter.charCodeAt(0))
+      const screen = await createImageBitmap(new Blob([bytes]))
+      const pen = new OffscreenCanvas(screen.width, screen.height).getContext('2d')
+      pen.drawImage(screen, 0, 0)
+      return [...document.querySelectorAll({json.dumps(selector)})].map(element => {{
+        const box = element.getBoundingClientRect(), margin = {margin}
+        const [x, y, width, height] = [box.x, box.y, box.width, box.height].map(Math.round)
+        const area = pen.getImageData(x - margin, y - margin, width + 2 * margin, height + 2 * margin)
+        return [area.width, btoa(Array.from(area.data, byte => String.fromCharCode(byte)).join(''))]
+      }})
+    }})()""")
+    assert matches, selector
+    return [rows_of(base64.b64decode(data), width) for width, data in matches]
+
+
+def rows_of(data, width):
+    colors = list(zip(data[0::4], data[1::4], data[2::4]))
+    return [colors[at : at + width] for at in range(0, len(colors), width)]
+
+
+def contrast(one, other):
+    """As WCAG measures it, from 1 to 21."""
+    def luminance(color):
+        linear = [c / 3294.6 if c <= 10 else ((c / 255 + 0.055) / 1.055) ** 2.4 for c in color]
+        return 0.2126 * linear[0] + 0.7152 * linear[1] + 0.0722 * linear[2]
+
+    darker, lighter = sorted([luminance(one), luminance(other)])
+    return (lighter + 0.05) / (darker + 0.05)
+
+
+def expect_words_on(browser, selector, paper):
+    [rows] = pixels(browser, selector)
+    colors = collections.Counter(color for row in rows for color in row)
+    assert colors.most_common(1)[0][0] == paper, (selector, colors.most_common(1))
+    assert max(contrast(color, paper) for color in colors) >= 7, selector
+
+
+def sides(rows, depth):
+    """The pixels that lead in from the middle of each side."""
+    across, down = rows[len(rows) // 2], [row[len(row) // 2] for row in rows]
+    return [across[:depth], across[-depth:], down[:depth], down[-depth:]]
+
+
+def expect_edges(browser):
+    for number, rows in enumerate(pixels(browser, ".paper", margin=3), 1):
+        for side in sides(rows, 6):
+            assert max(contrast(*pair) for pair in zip(side, side[1:])) >= 7, (number, side)
+
+
+def expect_marked_when_selected(browser, block):
+    [before] = pixels(browser, block, margin=7)
+    browser.click(block)
+    browser.find(f"{block}[aria-current=true]")
+    [after] = pixels(browser, block, margin=7)
+    for plain, marked in zip(sides(before, 7), sides(after, 7)):
+        assert sum(contrast(*pair) >= 4.5 for pair in zip(plain, marked)) >= 2, (block, marked)
+    browser.run("document.querySelector('#editor header button:last-child').click()")
+    browser.find("body:not(:has(#editor))")
+    browser.run("document.activeElement.blur()")
+
+
+def check_bakery(browser):
+    for scheme in ["light", "dark"]:
+        emulate(browser, scheme, is_forced=True)
+        expect_words_on(browser, "[data-block='Early Bird Bakery']", BROWN)
+        expect_words_on(browser, "[data-block='Opening hours']", WHITE)
+        expect_edges(browser)
+        expect_marked_when_selected(browser, LOAF)
+
+
+def check_site(browser):
+    browser.find(".paper")
+    size = {"width": 1600, "height": 1400, "deviceScaleFactor": 1, "mobile": False}
+    browser.call("Emulation.setDeviceMetricsOverride", **size)
+    check_bakery(browser)
+
+
+if __name__ == "__main__":
+    check_in_chromium(check_site)

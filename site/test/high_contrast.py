@@ -9,7 +9,7 @@ import json
 import sys
 
 sys.dont_write_bytecode = True
-from slow_pictures import result_of
+from slow_pictures import press, result_of
 from two_pages import check_in_chromium
 
 BROWN, WHITE = (0x4A, 0x23, 0x18), (255, 255, 255)
@@ -39,7 +39,8 @@ def pixels(browser, selector, margin=0):
       return [...document.querySelectorAll({json.dumps(selector)})].map(element => {{
         const box = element.getBoundingClientRect(), margin = {margin}
         const [x, y, width, height] = [box.x, box.y, box.width, box.height].map(Math.round)
-        const area = pen.getImageData(x - margin, y - margin, width + 2 * margin, height + 2 * margin)
+        const area =
+          pen.getImageData(x - margin, y - margin, width + 2 * margin, height + 2 * margin)
         return [area.width, btoa(Array.from(area.data, byte => String.fromCharCode(byte)).join(''))]
       }})
     }})()""")
@@ -62,9 +63,12 @@ def contrast(one, other):
     return (lighter + 0.05) / (darker + 0.05)
 
 
+def colors_in(rows):
+    return collections.Counter(color for row in rows for color in row)
+
+
 def expect_words_on(browser, selector, paper):
-    [rows] = pixels(browser, selector)
-    colors = collections.Counter(color for row in rows for color in row)
+    [colors] = map(colors_in, pixels(browser, selector))
     assert colors.most_common(1)[0][0] == paper, (selector, colors.most_common(1))
     assert max(contrast(color, paper) for color in colors) >= 7, selector
 
@@ -102,11 +106,38 @@ def check_bakery(browser):
         expect_marked_when_selected(browser, LOAF)
 
 
+def insides(browser):
+    """All that has the flyer's own colors, less the rim where a neighbor's shadow falls."""
+    return pixels(browser, ".paper", margin=-10) + pixels(browser, ".themes span", margin=-8)
+
+
+def check_every_look(browser):
+    """Whatever is on a panel is painted just as it is when colors aren't forced."""
+    for template, theme in [
+        ("Bakery sample", "Ink saver"),
+        ("Florist sample", "Fern"),
+        ("Bike shop sample", "Harbor"),
+        ("Blank flyer", "Plum"),
+    ]:
+        for label in ["New", template, theme]:
+            press(browser, label)
+        for scheme in ["light", "dark"]:
+            emulate(browser, scheme, is_forced=False)
+            usual = insides(browser)
+            emulate(browser, scheme, is_forced=True)
+            for at, (wanted, found) in enumerate(zip(usual, insides(browser), strict=True)):
+                assert colors_in(found) == colors_in(wanted), (template, scheme, at)
+            expect_edges(browser)
+            if template != "Blank flyer":
+                expect_marked_when_selected(browser, "[data-paper='1'] li:last-child .block")
+
+
 def check_site(browser):
     browser.find(".paper")
     size = {"width": 1600, "height": 1400, "deviceScaleFactor": 1, "mobile": False}
     browser.call("Emulation.setDeviceMetricsOverride", **size)
     check_bakery(browser)
+    check_every_look(browser)
 
 
 if __name__ == "__main__":

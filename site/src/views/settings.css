@@ -11,6 +11,7 @@ span {
   border: 1px solid var(--border);
   border-radius: 50%;
   font: 700 1rem Helvetica, Arial, sans-serif;
+  forced-color-adjust: none;
 }
 
 .serif { font-family: "Times New Roman", Times, serif }

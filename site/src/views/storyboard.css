@@ -116,3 +116,10 @@ h3 {
 @media (max-width: 44rem) {
   section { --unit: calc((100cqw - 1.1rem) / var(--sheet-width)) }
 }
+
+/* High contrast would replace a panel's paper, and not its ink. The edge and the selection are in
+   that ink, since a color of the person's theme might not show on the paper. */
+@media (forced-colors: active) {
+  .paper { forced-color-adjust: none; box-shadow: inset 0 0 0 1px var(--ink) }
+  .block[aria-current="true"], .block:focus-visible { outline: 3px solid var(--ink) }
+}

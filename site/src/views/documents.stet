@@ -96,7 +96,9 @@ pub view DocumentButtons() {
       <menus.Submenu>
         view label() { "Earlier flyers" }
         for at, earlier in studio.earlier_flyers key at {
-          <menus.MenuItem on.click={reopen(earlier)}><span class="earlier">{shelf.describe(earlier)}</span></menus.MenuItem>
+          <menus.MenuItem on.click={reopen(earlier)}>
+            <span class="earlier">{shelf.describe(earlier)}</span>
+          </menus.MenuItem>
         }
       </menus.Submenu>
     }

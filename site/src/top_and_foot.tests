@@ -330,3 +330,46 @@ test "the coupon's warning goes by where the switches have put each block" {
   tab.click("Move the coupon")
   expect findings(tab) == [] and starts(tab, 2) == [1592]
 }
+
+const new_note = Kind.note.example()
+const kept_contact = at_foot(Kind.contact.example())
+
+fn after_the_move(take card: Flyer) -> BrowserTab {
+  card.starts_at_top = true
+  tab = showing(card)
+  expect findings(tab).size == 1
+  tab.click("Move the coupon")
+  expect findings(tab) == []
+  tab
+}
+
+test "Move the coupon leaves a kept coupon at the foot, and the note above it at the top" {
+  set_time_limit(120s)
+  tab = after_the_move(roll([[], [new_note], [at_foot(coupon)], [], [kept_contact]]))
+  expect blocks_on(tab, 2) == ["About us", "10% off"]
+  expect_everywhere(tab, 2, [85, 1592])
+  tab.click("Undo")
+  expect starts(tab, 2) == [85] and starts(tab, 3) == [1592] and findings(tab).size == 1
+}
+
+test "it passes over a panel that's safe only higher up" {
+  set_time_limit(120s)
+  tab = after_the_move(roll([
+    [kept_contact],
+    [new_note],
+    [at_foot(coupon)],
+    [new_note],
+    [kept_contact],
+  ]))
+  expect blocks_on(tab, 4) == ["About us", "10% off"]
+  expect starts(tab, 2) == [85] and starts(tab, 4) == [85, 1592]
+}
+
+test "if no panel's last place is safe, it goes higher up on the nearest" {
+  set_time_limit(120s)
+  var card = Flyer(:half)
+  for panel in 0..4 { card.append(kept_contact, panel) }
+  card.append(at_foot(coupon), 1)
+  tab = after_the_move(card)
+  expect blocks_on(tab, 2) == ["10% off", "Find us"] and starts(tab, 2) == [1222, 1765]
+}

@@ -80,6 +80,14 @@ pub spec fn Flyer.has_settings_of(self, other: Flyer) -> Bool {
     and @starts_at_top == other.starts_at_top
 }
 
+pub spec fn Flyer.is_last_on_its_panel(self, id: Int) -> Bool {
+  every at, item in @items {
+    if item.id == id {
+      every later in at + 1..@items.size { @items[later].panel != item.panel }
+    }
+  }
+}
+
 // Where an item goes in the list to have `index` of its panel's items above it, or all of them.
 fn position_for(items: [Item], panel: Int, index: Int) -> Size {
   proved require every later in 0..items.size {
@@ -89,6 +97,9 @@ fn position_for(items: [Item], panel: Int, index: Int) -> Size {
   claim result <= items.size
   claim every at in 0..result { items[at].panel <= panel }
   claim every at in result..items.size { items[at].panel >= panel }
+  claim if index >= items.count(item => item.panel == panel) {
+    every at in result..items.size { items[at].panel > panel }
+  }
 
   var above = 0
   for at, item in items {
@@ -126,11 +137,17 @@ pub fn Flyer.move(edit self, id: Int, panel: Int, index: Int) {
   }
 
   claim @items.filter(item => item.id != id) == (old @items).filter(item => item.id != id)
+  claim if index >= (old @items).count(item => item.panel == panel and item.id != id) {
+    @is_last_on_its_panel(id)
+  }
+
   claim @fold == old @fold and @has_settings_of(old self)
 
   from = @items.find_where(item => item.id == id) else return
   moved = Item { ..@items.remove(from), panel }
   prove @items.filter(item => item.id != id) == (old @items).filter(item => item.id != id)
+  prove @items.count(item => item.panel == panel)
+    == (old @items).count(item => item.panel == panel and item.id != id)
   @items.insert(position_for(@items, panel, index), moved)
   @arrangements.clear()
 }

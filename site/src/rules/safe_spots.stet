@@ -18,6 +18,24 @@ spec fn distance(source: Flyer, coupon: Int, spot: Spot) -> Int {
   (spot.panel - (source.item(coupon)?.panel else 0)).abs()
 }
 
+// Whether the coupon is kept at the foot, and this is the last place on its panel.
+spec fn keeps_it_last(source: Flyer, coupon: Int, spot: Spot) -> Bool {
+  source.item(coupon) is some(home)
+    and home.block.is_kept_at_foot
+    and spot.index == source.items.count(item => item.panel == spot.panel and item.id != coupon)
+}
+
+// A kept coupon would rather be last on any panel than higher up. After that, the nearer panel
+// wins, and then the lower number.
+spec fn is_better(source: Flyer, coupon: Int, spot: Spot, other: Spot) -> Bool {
+  if keeps_it_last(source, coupon, spot) != keeps_it_last(source, coupon, other) {
+    return keeps_it_last(source, coupon, spot)
+  }
+
+  (far, other_far) = (distance(source, coupon, spot), distance(source, coupon, other))
+  far < other_far or (far == other_far and spot.panel < other.panel)
+}
+
 // Whether the block whose id is `coupon` harms the one whose id is `victim`.
 spec fn cuts(card: Flyer, coupon: Int, victim: Int) -> Bool {
   opaque
@@ -66,6 +84,11 @@ pub fn move_to_safety(edit card: Flyer, coupon: Int) -> Spot? {
     card.items.has(Item { ..item, panel: spot.panel })
   }
 
+  // If that's a kept coupon's last place, there's nothing below it to drag down to the foot.
+  claim if result is some(spot) and keeps_it_last(old card, coupon, spot) {
+    card.is_last_on_its_panel(coupon)
+  }
+
   claim card.items.filter(item => item.id != coupon)
     == (old card.items).filter(item => item.id != coupon)
 
@@ -81,13 +104,11 @@ fn nearest(source: Flyer, coupon: Int) -> Spot? {
     is_allowed(source, coupon, spot) and is_safe(source, moved(source, coupon, spot), coupon)
   }
 
-  // No safe place is overlooked, and none is on a nearer panel.
+  // No safe place is overlooked, and none is better.
   claim every spot: Spot {
-    spec is_nearer = if result is some(found) {
-      distance(source, coupon, spot) < distance(source, coupon, found)
-    }
+    spec beats_it = if result is some(found) { is_better(source, coupon, spot, found) }
 
-    if is_allowed(source, coupon, spot) and is_nearer {
+    if is_allowed(source, coupon, spot) and beats_it {
       moved(source, coupon, spot) returns _
         and not is_safe(source, moved(source, coupon, spot), coupon)
     }
@@ -178,7 +199,7 @@ fn spots_by_preference(source: Flyer, coupon: Int) -> List<Spot> {
 
   claim every later in 0..result.size {
     every earlier in 0..later {
-      distance(source, coupon, result[earlier]) <= distance(source, coupon, result[later])
+      not is_better(source, coupon, result[later], result[earlier])
     }
   }
 

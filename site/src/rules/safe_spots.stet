@@ -97,8 +97,8 @@ pub fn move_to_safety(edit card: Flyer, coupon: Int) -> Spot? {
   spot
 }
 
-// A place where the coupon does no harm, on the nearest panel that has one. A move shifts the
-// blocks around it too, so each place is tried by laying out the whole flyer.
+// The best place where the coupon does no harm. A move shifts the blocks around it too, so each
+// place is tried by laying out the whole flyer.
 fn nearest(source: Flyer, coupon: Int) -> Spot? {
   claim if result is some(spot) {
     is_allowed(source, coupon, spot) and is_safe(source, moved(source, coupon, spot), coupon)
@@ -203,10 +203,10 @@ fn spots_by_preference(source: Flyer, coupon: Int) -> List<Spot> {
     }
   }
 
-  home = (source.item(coupon) else return []).panel
+  home = source.item(coupon) else return []
 
   var spots = List<Spot>()
-  for panel in min(home, cover + 1)..source.fold.panel_count() {
+  for panel in min(home.panel, cover + 1)..source.fold.panel_count() {
     invariant every spot: Spot {
       if is_allowed(source, coupon, spot) and spot.panel < panel { spots.has(spot) }
     }
@@ -220,5 +220,9 @@ fn spots_by_preference(source: Flyer, coupon: Int) -> List<Spot> {
     spots.append(places.sorted_by(spot => min(spot.index, others - spot.index)))
   }
 
-  spots.sorted_by(spot => (spot.panel - home).abs())
+  spots.sorted_by(spot => {
+    is_last =
+      spot.index == source.items.count(item => item.panel == spot.panel and item.id != coupon)
+    (not (home.block.is_kept_at_foot and is_last), (spot.panel - home.panel).abs(), spot.panel)
+  })
 }

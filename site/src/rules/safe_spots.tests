@@ -1,6 +1,6 @@
 import ./blocks { Block }
 import ./folds { Fold }
-import ./helpers { photo }
+import ./helpers { at_foot, photo }
 import ./rearranging
 import ./samples
 
@@ -73,4 +73,21 @@ test "it's moved away from her picture, and not to behind another" {
   for panel in [0, 4] { card.append(photo(1200, 800), panel) }
   expect problems_of(card).clashes.size == 1
   expect move_to_safety(edit card, id) == Spot { panel: 3, index: 0 }
+}
+
+test "a kept coupon goes last on the lower of two panels that are as near" {
+  var card = Flyer(:roll)
+  for panel in [1, 3] { card.append(Block(:note, "Note"), panel) }
+  id = card.append(at_foot(tea), 2)
+  card.append(at_foot(Block(:hours, "Open daily")), 4)
+  expect problems_of(moved(card, id, Spot { panel: 3, index: 1 })).clashes == []
+  expect nearest(card, id) == Spot { panel: 1, index: 1 }
+}
+
+test "a kept coupon goes higher up sooner than to the foot of the cover" {
+  var card = Flyer(:half)
+  for panel in [0, 2, 3] { card.append(at_foot(Block(:hours, "Open daily")), panel) }
+  id = card.append(at_foot(tea), 1)
+  expect problems_of(moved(card, id, Spot { panel: 0, index: 1 })).clashes == []
+  expect nearest(card, id) == Spot { panel: 2, index: 0 }
 }

@@ -1,5 +1,7 @@
 # Reviews
 
+Each tells of the code as it was then. README.md gives what still holds, most of it under Limits.
+
 ## 2027-01-08, of 5d0eea6
 
 I read the rules and the views, and drove the built page in Chromium. Heights are in millimeters from

@@ -3,37 +3,14 @@ import codec
 import json
 import sha256
 import test_tabs { BrowserTab, css, open_tab }
-import ./helpers { all_blocks, drop_picture, findings, messages }
+import ./helpers {
+  all_blocks, choose_new, drop_picture, findings, messages, open_file, saved_in, showing,
+}
 import ./rules/blocks { Block }
 import ./rules/flyer { Flyer }
-import ./rules/helpers as rule_helpers { png }
+import ./rules/helpers as rule_helpers { named, png }
 
 with test_tabs
-
-fn named(name: Str) -> Flyer {
-  var card = Flyer(:half)
-  card.append(Block(:headline, name), 0)
-  card
-}
-
-// This is what an older version of the page would have saved.
-fn showing(card: Flyer, earlier: List<Flyer> = []) -> BrowserTab {
-  tab = open_tab("/")
-  tab.set_frame_rate(4)
-  tab.store(:local, "flyer", json.encode(card))
-  tab.store(:local, "shelf", json.encode(earlier))
-  tab
-}
-
-fn choose_new(tab: BrowserTab, choice: Str) {
-  tab.click("New")
-  tab.click(choice)
-}
-
-fn open_file(tab: BrowserTab, contents: Str) {
-  tab.add_file("flyer.json", "application/json", contents.bytes)
-  tab.type(css("header input[type=file]"), "flyer.json")
-}
 
 const entry = "[role=menu] [role=menu] [role=menuitem]"
 
@@ -235,7 +212,7 @@ test "nothing is asked if there's room to spare, or only an unchanged sample to 
 
 // The first name on each flyer that a later visit would find.
 fn saved_names(tab: BrowserTab) -> List<Text> {
-  card = json.decode<Flyer>(tab.stored(:local, "flyer") else panic("no flyer was saved"))
+  card = json.decode<Flyer>(saved_in(tab))
   ([card] + saved_list(tab)).filter_map(it => it.items.first()?.block.title)
 }
 
@@ -293,7 +270,7 @@ test "her yes is only for the flyer that she was asked about" {
   tab = with_mine()
   leave_room(tab, 300)
   choose_new(tab, "Blank flyer")
-  theirs = (tab.stored(:local, "flyer") else panic("it's saved")).replace("Mine", "Ours")
+  theirs = saved_in(tab).replace("Mine", "Ours")
   tab.store(:local, "flyer", theirs, is_heard: each(true, false))
   tab.click("Go on without it")
   expect tab.is_visible(question) and all_blocks(tab).has("Ours")

@@ -1,7 +1,36 @@
+// The steps and questions that the page's tests share. Their flyers are in rules/helpers.tests.
 import json
 import test_tabs { BrowserTab, css, open_tab }
-import ./rules/blocks { Block }
 import ./rules/flyer { Flyer }
+
+// Opens the page on this flyer, with those under Earlier flyers. Unless the test has given them
+// identities, they're saved as an older version of the page would have saved them.
+pub fn showing(card: Flyer, earlier: List<Flyer> = []) -> BrowserTab {
+  tab = open_tab("/")
+  tab.set_frame_rate(4)
+  tab.store(:local, "flyer", json.encode(card))
+  if not earlier.is_empty() { tab.store(:local, "shelf", json.encode(earlier)) }
+  tab
+}
+
+// A tab that the browser has frozen doesn't hear of what another one saves.
+pub fn save_unheard(tab: BrowserTab, card: Flyer) {
+  tab.store(:local, "flyer", json.encode(card), is_heard: false)
+}
+
+pub fn saved_in(tab: BrowserTab) -> Text {
+  tab.stored(:local, "flyer") else panic("nothing was saved")
+}
+
+pub fn choose_new(tab: BrowserTab, choice: Str) {
+  tab.click("New")
+  tab.click(choice)
+}
+
+pub fn open_file(tab: BrowserTab, contents: Str) {
+  tab.add_file("flyer.json", "application/json", contents.bytes)
+  tab.type(css("header input[type=file]"), "flyer.json")
+}
 
 pub fn paper(number: Int) -> Text { css("[data-paper='{number}']") }
 pub fn block(name: Str) -> Text { css(".paper [data-block='{name}']") }
@@ -18,24 +47,6 @@ pub fn send(tab: BrowserTab, name: Str, panel: Str) {
   tab.press_in("Edit {name}", "enter")
   tab.type("Panel", panel)
   tab.click("Done")
-}
-
-// Opens a gate fold whose hours are a tight fit on panel 8, with a new coupon behind them.
-pub fn load_deli(tab: BrowserTab) {
-  week = "Monday–Friday: 9:00–17:30\nWednesday: 10:00am–5:30pm"
-  var deli = Flyer(:gate)
-  deli.paper = :letter
-  deli.append(blocks.Kind.coupon.example(), 5)
-  deli.append(Block(:hours, "Opening hours", body: week), 7)
-  tab.store(:local, "flyer", json.encode(deli))
-}
-
-// The ticket about her own pictures begins each case with this.
-pub fn open_blank_roll() -> BrowserTab {
-  tab = open_tab("/")
-  tab.set_frame_rate(4)
-  tab.store(:local, "flyer", json.encode(Flyer(:roll)))
-  tab
 }
 
 // Chooses a file in the form of the picture block that's selected.

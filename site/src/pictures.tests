@@ -2,8 +2,10 @@ import codec
 import sha256
 import test_tabs { BrowserTab, css, open_tab }
 import ./helpers {
-  blocks_on, choose_picture, drop_picture, findings, messages, open_blank_roll, printed_pictures,
+  blocks_on, choose_new, choose_picture, drop_picture, findings, messages, printed_pictures,
+  showing,
 }
+import ./rules/flyer { Flyer }
 import ./rules/helpers as rule_helpers { png }
 
 with test_tabs
@@ -17,7 +19,7 @@ fn is_stored(tab: BrowserTab, picture: [u8]) -> Bool {
 }
 
 fn with_the_shop() -> BrowserTab {
-  tab = open_blank_roll()
+  tab = showing(Flyer(:roll))
   drop_picture(tab, "shop.png", shop, 2)
   tab
 }
@@ -58,8 +60,7 @@ test "a visit frees just the pictures that neither the flyer nor an earlier one 
   set_time_limit(120s)
   (replaced, current) = (png(600, 600), png(700, 700))
   tab = with_the_shop()
-  tab.click("New")
-  tab.click("Blank flyer")
+  choose_new(tab, "Blank flyer")
   drop_picture(tab, "old.png", replaced, 1)
   tab.click("Edit old.png")
   choose_picture(tab, "new.png", current)

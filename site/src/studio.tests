@@ -1,6 +1,8 @@
 import json
 import test_tabs { BrowserTab, css, open_tab }
-import ./helpers { all_blocks, blocks_on, paper, send }
+import ./helpers {
+  all_blocks, blocks_on, choose_new, open_file, paper, save_unheard, saved_in, send, showing,
+}
 import ./rules/blocks { Block, picture }
 import ./rules/flyer { Flyer }
 
@@ -53,16 +55,10 @@ test "two tabs share one flyer, and neither can undo the other's work" {
   expect first.is_disabled("Undo") and first.is_visible("Paper and colors")
 }
 
-// A tab that the browser has frozen doesn't hear of what another one saves.
-fn save_unheard(tab: BrowserTab, card: Flyer) {
-  tab.store(:local, "flyer", json.encode(card), is_heard: false)
-}
-
 test "changing one field keeps what another tab wrote in the block's others" {
   var card = Flyer(:half)
   id = card.append(Block(:offer, "Rye", detail: "$6"), 1)
-  tab = open_tab("/")
-  tab.store(:local, "flyer", json.encode(card))
+  tab = showing(card)
   tab.press_in("Edit Rye", "enter")
 
   card.rewrite(id, Block(:offer, "Rye", detail: "$7"))
@@ -77,8 +73,7 @@ test "a coupon is moved to a place that's safe in the flyer as another tab left 
   card.append(picture(:cake), 2)
   card.append(Block(:hours, "Open daily"), 3)
   below = card.append(picture(:cake), 3)
-  tab = open_tab("/")
-  tab.store(:local, "flyer", json.encode(card))
+  tab = showing(card)
 
   // Until this change, the foot of the coupon's own panel was safe.
   card.rewrite(below, Block(:contact, body: "line\n".repeat(27)))
@@ -91,13 +86,6 @@ test "a coupon is moved to a place that's safe in the flyer as another tab left 
 const changed_elsewhere = "The flyer was changed in another tab"
 
 fn is_told(tab: BrowserTab) -> Bool { tab.count(css(".toast"), showing: changed_elsewhere) > 0 }
-
-fn showing(card: Flyer) -> BrowserTab {
-  tab = open_tab("/")
-  tab.set_frame_rate(4)
-  tab.store(:local, "flyer", json.encode(card))
-  tab
-}
 
 fn two_loaves() -> Flyer {
   var card = Flyer(:half)
@@ -127,8 +115,6 @@ test "a click in the tray finds room in a flyer that has replaced the one on sho
   expect chosen_fold(tab) == "Half fold" and all_blocks(tab) == ["About us", "Rye", "Spelt"]
 }
 
-fn saved_in(tab: BrowserTab) -> Text { tab.stored(:local, "flyer") else panic("nothing was saved") }
-
 // What a second tab saves if it begins with the same flyer, and takes these steps.
 fn elsewhere(tab: BrowserTab, steps: fn(BrowserTab)) -> Flyer {
   other = open_tab("/", browser: "other")
@@ -153,10 +139,7 @@ type Replacement = by_its_twin | by_fewer_panels | by_other_words
 
 fn replacement(tab: BrowserTab, how: Replacement) -> Flyer {
   match how {
-    :by_its_twin => elsewhere(tab, other => {
-      other.add_file("twin.json", "application/json", saved_in(other).bytes)
-      other.type(css("input[type=file]"), "twin.json")
-    })
+    :by_its_twin => elsewhere(tab, other => open_file(other, saved_in(other)))
     :by_fewer_panels => two_loaves()
     :by_other_words => {
       var card = tea_room("Free cake")
@@ -248,8 +231,7 @@ test "nor when that's the first thing that the page hears" {
 
 test "nor when New is undone" {
   tab = open_tea_room()
-  tab.click("New")
-  tab.click("Bakery sample")
+  choose_new(tab, "Bakery sample")
   tab.press_in("Edit Picture: wheat", "enter")
   tab.click("Undo")
   expect all_blocks(tab).size == 2 and tab.count(css("#editor")) == 0
@@ -304,7 +286,7 @@ test "a form stays open while it hears of edits to its block" {
 test "saved text that puts a block on a missing panel isn't loaded" {
   tab = open_tab("/")
   tab.click("Gate fold")
-  saved = tab.stored(:local, "flyer") else panic("nothing was saved")
+  saved = saved_in(tab)
   tab.store(:local, "flyer", saved.replace(`"gate"`, `"half"`))
   tab.reload()
   expect chosen_fold(tab) == "Roll fold" and all_blocks(tab).size == 16

@@ -2,7 +2,10 @@
 // sheet's top edge.
 import json
 import test_tabs { BrowserTab, css, open_tab, wait }
-import ./helpers { block, blocks_on, choose_picture, findings, messages, paper, printed_pictures }
+import ./helpers {
+  block, blocks_on, choose_new, choose_picture, findings, messages, open_file, paper,
+  printed_pictures, save_unheard, showing,
+}
 import ./rules/blocks { Block, Kind }
 import ./rules/flyer { Flyer }
 import ./rules/layout
@@ -21,13 +24,6 @@ fn roll(panels: [List<Block>]) -> Flyer {
   }
 
   card
-}
-
-fn showing(card: Flyer) -> BrowserTab {
-  tab = open_tab("/")
-  tab.set_frame_rate(4)
-  tab.store(:local, "flyer", json.encode(card))
-  tab
 }
 
 // Where each block of a panel starts in a preview or the printout.
@@ -182,11 +178,6 @@ fn expect_switches(tab: BrowserTab, is_on: Bool) {
   tab.click("Done")
 }
 
-fn open_file_in(tab: BrowserTab, contents: [u8]) {
-  tab.add_file("flyer.json", "application/json", contents)
-  tab.type(css("header input[type=file]"), "flyer.json")
-}
-
 test "both last through a reload, a fold, Earlier flyers and a file, and follow the paper" {
   set_time_limit(120s)
   tab = showing(roll([[], [lines(5), coupon]]))
@@ -199,20 +190,18 @@ test "both last through a reload, a fold, Earlier flyers and a file, and follow 
 
   expect tab.count(css(".at-foot")) == 1
   for template in ["Blank flyer", "Bakery sample", "Florist sample", "Bike shop sample"] {
-    tab.click("New")
-    tab.click(template)
+    choose_new(tab, template)
     expect not tab.is_checked(top) and tab.count(css(".at-foot")) == 0
   }
 
-  tab.click("New")
-  tab.click("Earlier flyers")
+  choose_new(tab, "Earlier flyers")
   tab.click("10% off (zigzag fold, 2 blocks)")
   expect_switches(tab, true)
 
   tab.click("Save to a file")
   other = open_tab("/", browser: "laptop")
   other.set_frame_rate(4)
-  open_file_in(other, tab.downloads()[0].body)
+  open_file(other, tab.downloads()[0].text())
   expect_switches(other, true)
   other.type("Paper size", "US Letter")
   expect starts(other, 2) == [85, 1651]
@@ -227,7 +216,7 @@ test "a flyer or a file from before the switches opens with both off" {
     + `"is_essential":true}}],"paper":"a4","weight":"office","theme":"crust","next_id":3,`
     + `"arrangements":[]`
   tab = showing(both_on())
-  open_file_in(tab, (`{` + fields + `,"pictures":{}}`).bytes)
+  open_file(tab, `{` + fields + `,"pictures":{}}`)
   expect_switches(tab, false)
   tab.store(:local, "flyer", `{` + fields + `}`)
   tab.reload()
@@ -241,11 +230,6 @@ test "each tab shows what the other has flicked" {
   first.click(top)
   flick_coupon(second)
   for tab in [first, second] { expect_switches(tab, true) }
-}
-
-// A tab that the browser has frozen doesn't hear of what another one saves.
-fn save_unheard(tab: BrowserTab, card: Flyer) {
-  tab.store(:local, "flyer", json.encode(card), is_heard: false)
 }
 
 test "a flick in an out-of-date tab keeps what the other typed, and typing keeps its flicks" {

@@ -1,10 +1,28 @@
-// Flyers are written here as a string for each panel, with a letter for each block on it.
+// Flyers, blocks and picture files for any test.
 import crc
 import ./blocks { Block, OwnPicture }
 import ./flyer { Flyer }
 import ./folds { Fold }
 import ./images { Image, PictureSize, Pixels }
 
+// A flyer with one headline, on its cover.
+pub fn named(name: Str) -> Flyer {
+  var card = Flyer(:half)
+  card.append(Block(:headline, name), 0)
+  card
+}
+
+// A gate fold whose hours are a tight fit on panel 8, with a new coupon behind them.
+pub fn deli() -> Flyer {
+  week = "Monday–Friday: 9:00–17:30\nWednesday: 10:00am–5:30pm"
+  var card = Flyer(:gate)
+  card.paper = :letter
+  card.append(blocks.Kind.coupon.example(), 5)
+  card.append(Block(:hours, "Opening hours", body: week), 7)
+  card
+}
+
+// Each panel is a string, with a letter for each block on it.
 pub fn lettered(fold: Fold, panels: [Str]) -> Flyer {
   var made = Flyer(fold)
   for panel, titles in panels {

@@ -124,7 +124,8 @@ test "a panel isn't taken for empty when her picture fills it" {
 
 type LineCount = Int where 1 <= it <= 40
 
-// This follows the ticket's words, in fractions, by lowering the factor until the panel fits.
+// A slow model of how her pictures shrink: by one factor, which takes none below 38 mm. It works in
+// fractions, and lowers the factor until the panel fits.
 fn plain_heights(full: [F64], others: F64) -> List<F64> {
   var factor = 1.0
   loop {
@@ -180,7 +181,7 @@ test "a block that's kept at the foot takes those below it along, and leaves tho
   }
 }
 
-// This follows the ticket's words, by nudging a panel's centered blocks until they can go no
+// A slow model of the two switches, which nudges a panel's centered blocks until they can go no
 // further.
 fn plain_places(centered: [Placed], is_kept: [Bool], rises: Bool, foot: Int) -> List<Area> {
   var frames = centered.map(placed => placed.frame)

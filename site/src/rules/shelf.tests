@@ -1,23 +1,17 @@
 import random
 import ./blocks { Block, picture }
-import ./helpers { lettered }
+import ./helpers { lettered, named }
 import ./rearranging
-
-fn numbered(number: Int) -> Flyer {
-  var card = Flyer(:half)
-  card.append(Block(:headline, "{number}"), 0)
-  card
-}
 
 test "the shelf has the last 20 flyers, each once, with the newest first" {
   var kept = List<Flyer>()
-  for number in 1..=21 { put(edit kept, numbered(number)) }
-  expect kept == List.filled_by(20, at => numbered(21 - at))
-  put(edit kept, numbered(20))
-  expect kept[..3] == [numbered(20), numbered(21), numbered(19)] and kept.last() == numbered(2)
+  for number in 1..=21 { put(edit kept, named("{number}")) }
+  expect kept == List.filled_by(20, at => named("{21 - at}"))
+  put(edit kept, named("20"))
+  expect kept[..3] == [named("20"), named("21"), named("19")] and kept.last() == named("2")
 }
 
-fn version(flyer: Int, words: Int) -> Flyer { numbered(words).known_as("{flyer}") }
+fn version(flyer: Int, words: Int) -> Flyer { named("{words}").known_as("{flyer}") }
 
 // What the list should have, from every (flyer, words) that was ever put there, newest first.
 fn plain_list(log: [(Int, Int)]) -> List<(Int, Int)> {

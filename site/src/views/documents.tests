@@ -2,19 +2,18 @@ import codec
 import json
 import test_tabs { BrowserTab, css, open_tab }
 import ../helpers {
-  all_blocks, blocks_on, drop_picture, findings, messages, open_blank_roll, printed_pictures,
+  all_blocks, blocks_on, choose_new, drop_picture, findings, messages, open_file, printed_pictures,
+  showing,
 }
-import ../rules/blocks { Block }
 import ../rules/flyer { Flyer }
-import ../rules/helpers as rule_helpers { png }
+import ../rules/helpers as rule_helpers { named, png }
 
 with test_tabs
 
 test "a blank flyer keeps the paper, and can be undone" {
   tab = open_tab("/")
   tab.type("Paper size", "US Legal")
-  tab.click("New")
-  tab.click("Blank flyer")
+  choose_new(tab, "Blank flyer")
   expect all_blocks(tab) == [] and tab.count(css(".vacant")) == 6
   expect tab.value("Paper size") == "legal"
   tab.click("Undo")
@@ -23,19 +22,16 @@ test "a blank flyer keeps the paper, and can be undone" {
 
 test "a saved file opens in another browser" {
   tab = open_tab("/")
-  tab.click("New")
-  tab.click("Florist sample")
+  choose_new(tab, "Florist sample")
   tab.click("Save to a file")
   other = open_tab("/", browser: "laptop")
-  other.add_file("flyer.json", "application/json", tab.downloads()[0].body)
-  other.type(css("input[type=file]"), "flyer.json")
+  open_file(other, tab.downloads()[0].text())
   expect blocks_on(other, 8) == ["Open", "Visit"] and all_blocks(other) == all_blocks(tab)
 }
 
 test "any other file is refused, and changes nothing" {
   tab = open_tab("/")
-  tab.add_file("menu.json", "application/json", `{"soup": 4}`.bytes)
-  tab.type(css("input[type=file]"), "menu.json")
+  open_file(tab, `{"soup": 4}`)
   expect tab.has_text(css(".toast"), "That file isn't a flyer from this page.")
   expect all_blocks(tab).size == 16 and tab.is_disabled("Undo")
 }
@@ -44,24 +40,15 @@ test "a flyer that a sample replaced can be had back after a reload" {
   tab = open_tab("/")
   tab.press_in("Edit Early Bird Bakery", "enter")
   tab.type("Name", "Rosa's Bread")
-  tab.click("New")
-  tab.click("Florist sample")
+  choose_new(tab, "Florist sample")
   tab.reload()
-  tab.click("New")
-  tab.click("Earlier flyers")
+  choose_new(tab, "Earlier flyers")
   tab.click("Rosa's Bread (roll fold, 16 blocks)")
   expect blocks_on(tab, 1) == ["Picture: wheat", "Rosa's Bread"]
 }
 
-fn shop(number: Int) -> Text {
-  var card = Flyer(:half)
-  card.append(Block(:headline, "Shop {number}"), 0)
-  json.encode(card)
-}
-
 fn bring_back(tab: BrowserTab, number: Int) {
-  tab.click("New")
-  tab.click("Earlier flyers")
+  choose_new(tab, "Earlier flyers")
   tab.click("Shop {number} (half fold, 1 block)")
 }
 
@@ -71,26 +58,20 @@ test "however a flyer is replaced, and whatever comes after, it can be had back"
   set_time_limit(120s)
   replacing = each(Step.blank, Step.sample, Step.file, Step.earlier)
   steps = [Step.file, replacing, each(Step.undo, Step.reload, Step.other_tab)]
-  tab = open_tab("/")
-  tab.store(:local, "flyer", shop(0))
+  tab = showing(named("Shop 0"))
 
   // These are the numbers of the shops whose flyers were on the page when another took their place.
   var replaced = List<Int>()
   for at, step in steps {
     shown = all_blocks(tab).first()?.strip_prefix("Shop ")?.to_int()
     match step {
-      :blank | :sample => {
-        tab.click("New")
-        tab.click(if step == :blank { "Blank flyer" } else { "Bike shop sample" })
-      }
-      :file => {
-        tab.add_file("{at}.json", "application/json", shop(at + 1).bytes)
-        tab.type(css("input[type=file]"), "{at}.json")
-      }
+      :blank => choose_new(tab, "Blank flyer")
+      :sample => choose_new(tab, "Bike shop sample")
+      :file => open_file(tab, json.encode(named("Shop {at + 1}")))
       :earlier => bring_back(tab, replaced.first() else continue)
       :undo => tab.press("ctrl+z")
       :reload => tab.reload()
-      :other_tab => tab.store(:local, "flyer", shop(at + 1))
+      :other_tab => tab.store(:local, "flyer", json.encode(named("Shop {at + 1}")))
     }
 
     is_replacing = step is :blank | :sample | :file | :earlier
@@ -105,27 +86,21 @@ test "however a flyer is replaced, and whatever comes after, it can be had back"
 }
 
 test "going back and forth between two flyers lists each just once" {
-  tab = open_tab("/")
-  tab.store(:local, "flyer", shop(1))
-  tab.add_file("2.json", "application/json", shop(2).bytes)
-  tab.type(css("input[type=file]"), "2.json")
+  tab = showing(named("Shop 1"))
+  open_file(tab, json.encode(named("Shop 2")))
   for number in [1, 2, 1] { bring_back(tab, number) }
-  tab.click("New")
-  tab.click("Earlier flyers")
+  choose_new(tab, "Earlier flyers")
   expect tab.texts(css("[role=menuitem]")).filter(label => label.contains(" fold, "))
     == ["Shop 2 (half fold, 1 block)", "Shop 1 (half fold, 1 block)"]
 }
 
 test "looking through the samples adds nothing to the earlier flyers" {
-  tab = open_tab("/")
-  tab.store(:local, "flyer", shop(1))
+  tab = showing(named("Shop 1"))
   for choice in ["Bakery sample", "Blank flyer", "Florist sample", "Bike shop sample"] {
-    tab.click("New")
-    tab.click(choice)
+    choose_new(tab, choice)
   }
 
-  tab.click("New")
-  tab.click("Earlier flyers")
+  choose_new(tab, "Earlier flyers")
   expect tab.texts(css("[role=menuitem]")).filter(label => label.contains(" fold, "))
     == ["Shop 1 (half fold, 1 block)"]
 }
@@ -134,7 +109,7 @@ const red = png(600, 400)
 const blue = png(600, 400, color: [20, 40, 200])
 
 fn with_two_logos() -> BrowserTab {
-  tab = open_blank_roll()
+  tab = showing(Flyer(:roll))
   drop_picture(tab, "logo.png", red, 1)
   tab.click("Edit logo.png")
   tab.click("Medium")
@@ -159,25 +134,18 @@ fn saved_file(tab: BrowserTab) -> Text {
   tab.downloads()[0].text()
 }
 
-fn open_file_in(tab: BrowserTab, text: Str) {
-  tab.add_file("flyer.json", "application/json", text.bytes)
-  tab.type(css("header input[type=file]"), "flyer.json")
-}
-
 test "two pictures with one name last through Earlier flyers, a file and Undo" {
   set_time_limit(120s)
   tab = with_two_logos()
   text = saved_file(tab)
-  tab.click("New")
-  tab.click("Blank flyer")
+  choose_new(tab, "Blank flyer")
   tab.reload()
-  tab.click("New")
-  tab.click("Earlier flyers")
+  choose_new(tab, "Earlier flyers")
   tab.click("Untitled (roll fold, 2 blocks)")
   expect_two_logos(tab)
 
   other = open_tab("/", browser: "laptop")
-  open_file_in(other, text)
+  open_file(other, text)
   other.reload()
   expect_two_logos(other)
   other.click(css("[data-paper='1'] .block"))
@@ -191,7 +159,7 @@ test "a file is refused if there's no room for its pictures" {
   set_time_limit(120s)
   other = open_tab("/", browser: "laptop")
   other.set_storage_full(true)
-  open_file_in(other, saved_file(with_two_logos()))
+  open_file(other, saved_file(with_two_logos()))
   expect messages(other)
     == ["That flyer wasn't opened, because the browser has no room to keep its pictures."]
   expect all_blocks(other).size == 16 and other.is_disabled("Undo")
@@ -203,12 +171,12 @@ test "a file's damaged picture is missing, and can't take the place of one that'
   damage = each(codec.base64(blue), codec.base64(red[..9000]), "https://example.com/logo.png")
   text = saved_file(tab).replace(codec.base64(red), damage)
   other = open_tab("/", browser: "laptop")
-  open_file_in(other, text)
+  open_file(other, text)
   expect findings(other)
     == ["“logo.png” on panel 1 is missing or damaged, so it prints blank. Choose its file again."]
   expect printed_pictures(other, 1) == [] and shows(other, 2, blue)
 
-  open_file_in(tab, text)
+  open_file(tab, text)
   tab.reload()
   expect_two_logos(tab)
 }

@@ -1,8 +1,8 @@
 import json
 import test_tabs { BrowserTab, css, open_tab }
 import ../helpers {
-  blocks_on, choose_picture, drop_picture, paper, findings, messages, open_blank_roll,
-  printed_pictures,
+  blocks_on, choose_picture, drop_picture, findings, messages, paper, printed_pictures, saved_in,
+  showing,
 }
 import ../rules/flyer { Flyer }
 import ../rules/helpers as rule_helpers { jpeg, png }
@@ -13,7 +13,7 @@ const essential = "Essential: warn if a coupon cuts it"
 
 // Its form is open, and it's on the cover.
 fn with_a_picture(name: Str, contents: [u8]) -> BrowserTab {
-  tab = open_blank_roll()
+  tab = showing(Flyer(:roll))
   tab.click("Add picture")
   choose_picture(tab, name, contents)
   tab
@@ -100,7 +100,7 @@ test "it shows in another tab" {
 
 test "a dropped picture starts Large, and each size is one step to undo" {
   set_time_limit(120s)
-  tab = open_blank_roll()
+  tab = showing(Flyer(:roll))
   drop_picture(tab, "shop.png", png(1200, 800), 2)
   expect printed_pictures(tab, 2) == [(827, 552)] and findings(tab) == []
   tab.click("Edit shop.png")
@@ -131,7 +131,7 @@ test "files that are dropped together go to the panel's end in order, past one t
 test "a tab that missed another's save neither drops on a changed panel nor replaces unseen" {
   set_time_limit(120s)
   tab = with_a_picture("shop.png", png(1200, 800))
-  saved = tab.stored(:local, "flyer") else panic("nothing was saved")
+  saved = saved_in(tab)
   is_drop = each(true, false)
   newer = if is_drop { json.encode(Flyer(:half)) } else { saved.replace("shop.png", "map.png") }
   tab.store(:local, "flyer", newer, is_heard: false)
@@ -146,7 +146,7 @@ test "a tab that missed another's save neither drops on a changed panel nor repl
 
 test "her picture can be dragged to another panel, like any block" {
   set_time_limit(120s)
-  tab = open_blank_roll()
+  tab = showing(Flyer(:roll))
   drop_picture(tab, "shop.png", png(1200, 800), 2)
   tab.drag("Edit shop.png", paper(4))
   expect blocks_on(tab, 4) == ["shop.png"] and printed_pictures(tab, 4) == [(827, 552)]

@@ -1,10 +1,11 @@
 import json
 import test_tabs { BrowserTab, css, open_tab }
-import ../helpers { load_deli, tenths }
+import ../helpers { showing, tenths }
 import ../rules/area { Area }
 import ../rules/blocks { Block }
 import ../rules/flyer { Flyer }
 import ../rules/folds { Fold }
+import ../rules/helpers as rule_helpers { deli }
 import ../rules/layout
 import ../rules/paper { Paper }
 import ../rules/samples
@@ -152,8 +153,7 @@ test "the panels, the preview, the flat sheet and the printout show the same who
   lines: List<Text> = [
     "Opening", "hours", "Monday–Friday", "9:00–17:30", "Wednesday", "10:00am–5:30pm",
   ]
-  tab = open_tab("/")
-  load_deli(tab)
+  tab = showing(deli())
   expect tab.texts(css("[data-paper='8'] .block text")) == lines
   expect tab.texts(css(".face [data-panel='8'] text")) == lines
   tab.click("Flat sheet")
@@ -226,8 +226,7 @@ test "the dialog says how to fold, and repeats any warning" {
 test "it repeats a warning of a crowded panel too" {
   var card = Flyer(:half)
   card.append(Block(:note, body: "x\n".repeat(60)), 2)
-  tab = open_tab("/")
-  tab.store(:local, "flyer", json.encode(card))
+  tab = showing(card)
   tab.click("Print…")
   expect tab.texts(css(".reminders li"))
     == ["Panel 3 is so full that its type is hard to read. Move a block off it."]

@@ -1,11 +1,8 @@
-import json
 import test_tabs { css, open_tab }
-import ../helpers {
-  blocks_on, drop_picture, findings, load_deli, open_blank_roll, printed_pictures, send,
-}
+import ../helpers { blocks_on, drop_picture, findings, printed_pictures, send, showing }
 import ../rules/blocks { Block }
 import ../rules/flyer { Flyer }
-import ../rules/helpers as rule_helpers { photo, png }
+import ../rules/helpers as rule_helpers { deli, photo, png }
 
 with test_tabs
 
@@ -26,8 +23,7 @@ test "hours behind the coupons bring warnings, which go when the hours do" {
 }
 
 test "a warning quotes whole words, and marks the lines where they're printed" {
-  tab = open_tab("/")
-  load_deli(tab)
+  tab = showing(deli())
   expect tab.texts(css(".cut p")) == [
     "Cutting out “10% off” cuts into “Opening hours” on panel 8, where it says "
       + "“Opening / hours / Monday–Friday…”",
@@ -42,8 +38,7 @@ test "only the lines that the cut reaches are quoted and turn red, on their own 
   var card = Flyer(:half)
   card.append(Block(:coupon, "Free tea"), 2)
   card.append(Block(:contact, body: "a\nb\nc\nd\ne\nf\ng\nh\ni"), 3)
-  tab = open_tab("/")
-  tab.store(:local, "flyer", json.encode(card))
+  tab = showing(card)
   tab.click("Flat sheet")
   expect tab.texts(css(".cut p"))
     == ["Cutting out “Free tea” cuts into “Contact” on panel 4, where it says “c / d / e…”"]
@@ -109,8 +104,7 @@ const address = "https://www.cornerdeli.example/order/christmas-hampers"
 test "a broken word is reported, here and in the print dialog, until a wider panel mends it" {
   var card = Flyer(:gate)
   card.append(Block(:contact, "Order online", body: address), 7)
-  tab = open_tab("/")
-  tab.store(:local, "flyer", json.encode(card))
+  tab = showing(card)
   expect tab.texts(css("[data-paper='8'] .block text"))
     == ["Order online", "https://www.cornerdeli.ex", "ample/order/christmas-ha", "mpers"]
 
@@ -131,8 +125,7 @@ test "each block with broken words has one warning, about its first" {
   card.append(Block(:note, body: "See {"W".repeat(40)} or {address}"), 1)
   card.append(Block(:note, "ご注文", body: "詳しくは{address}へどうぞ"), 1)
   card.append(Block(:note, body: "毎朝焼きたてのパンをご用意しております"), 2)
-  tab = open_tab("/")
-  tab.store(:local, "flyer", json.encode(card))
+  tab = showing(card)
   [first, second] = tab.texts(css(".broken p")) else panic("there should be two warnings")
   expect first.starts_with("“Note” on panel 2") and first.contains("“{"W".repeat(23)}…”")
   expect second.starts_with("“ご注文” on panel 2") and second.contains("“https://www.")
@@ -144,8 +137,7 @@ test "Move the coupon may choose a panel where the coupon's code is broken" {
   var card = Flyer(:gate)
   card.append(Block(:coupon, "Free tea", detail: "W".repeat(24)), 4)
   card.append(Block(:contact, body: "line\n".repeat(30)), 0)
-  tab = open_tab("/")
-  tab.store(:local, "flyer", json.encode(card))
+  tab = showing(card)
   expect tab.count(css(".cut")) == 1 and tab.count(css(".broken")) == 0
   tab.click("Move the coupon")
   expect tab.count(css(".cut")) == 0 and tab.count(css(".broken")) == 1
@@ -158,8 +150,7 @@ test "a coupon with no safe place stays put, and the page says so" {
   }
 
   card.append(Block(:coupon, "Free tea"), 1)
-  tab = open_tab("/")
-  tab.store(:local, "flyer", json.encode(card))
+  tab = showing(card)
   tab.click("Move the coupon")
   expect tab.has_text(css(".toast"), "There's no safe place for this coupon.")
   expect blocks_on(tab, 2) == ["Free tea"] and tab.is_visible("1 warning")
@@ -189,8 +180,7 @@ test "a picture that two coupons cut into has two warnings, and is marked once" 
   var card = Flyer(:roll)
   for deal in ["Free tea", "Free cake"] { card.append(Block(:coupon, deal), 2) }
   card.append(photo(1200, 800), 4)
-  tab = open_tab("/")
-  tab.store(:local, "flyer", json.encode(card))
+  tab = showing(card)
   expect tab.texts(css(".cut p")) == [
     "Cutting out “Free tea” cuts into “photo.png” on panel 5.",
     "Cutting out “Free cake” cuts into “photo.png” on panel 5.",
@@ -201,7 +191,7 @@ test "a picture that two coupons cut into has two warnings, and is marked once" 
 
 test "a warning of blur follows the fold and the size, and the print dialog repeats it" {
   set_time_limit(120s)
-  tab = open_blank_roll()
+  tab = showing(Flyer(:roll))
   drop_picture(tab, "logo.png", png(600, 400), 2)
   expect findings(tab) == []
   tab.click("Half fold")
@@ -219,7 +209,7 @@ test "a warning of blur follows the fold and the size, and the print dialog repe
 
 test "a coupon behind her map brings a warning, which either button clears, and a drawing none" {
   set_time_limit(120s)
-  tab = open_blank_roll()
+  tab = showing(Flyer(:roll))
   tab.click("Add coupon")
   send(tab, "10% off", "3. Flap")
   drop_picture(tab, "map.png", png(1200, 800), 5)

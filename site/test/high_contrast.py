@@ -3,54 +3,15 @@
 
 A page test can't force colors, or see what the browser paints.
 """
-import base64
 import collections
-import json
 import sys
 
 sys.dont_write_bytecode = True
-from slow_pictures import press, result_of
-from two_pages import check_in_chromium
+from shared.chromium import check_in_chromium
+from shared.screen import emulate, pixels, resize
 
 BROWN, WHITE = (0x4A, 0x23, 0x18), (255, 255, 255)
 LOAF = "[data-block='Country loaf']"
-
-
-def emulate(browser, scheme, is_forced):
-    features = {
-        "forced-colors": "active" if is_forced else "none",
-        "prefers-color-scheme": scheme,
-        "prefers-reduced-motion": "reduce",
-    }
-    browser.call(
-        "Emulation.setEmulatedMedia",
-        features=[{"name": name, "value": value} for name, value in features.items()],
-    )
-
-
-def pixels(browser, selector, margin=0):
-    """For each match, the rows of colors on the screen there and `margin` pixels around it."""
-    screen = browser.call("Page.captureScreenshot")["data"]
-    matches = result_of(browser, f"""(async () => {{
-      const bytes = Uint8Array.from(atob('{screen}'), letter => letter.charCodeAt(0))
-      const screen = await createImageBitmap(new Blob([bytes]))
-      const pen = new OffscreenCanvas(screen.width, screen.height).getContext('2d')
-      pen.drawImage(screen, 0, 0)
-      return [...document.querySelectorAll({json.dumps(selector)})].map(element => {{
-        const box = element.getBoundingClientRect(), margin = {margin}
-        const [x, y, width, height] = [box.x, box.y, box.width, box.height].map(Math.round)
-        const area =
-          pen.getImageData(x - margin, y - margin, width + 2 * margin, height + 2 * margin)
-        return [area.width, btoa(Array.from(area.data, byte => String.fromCharCode(byte)).join(''))]
-      }})
-    }})()""")
-    assert matches, selector
-    return [rows_of(base64.b64decode(data), width) for width, data in matches]
-
-
-def rows_of(data, width):
-    colors = list(zip(data[0::4], data[1::4], data[2::4]))
-    return [colors[at : at + width] for at in range(0, len(colors), width)]
 
 
 def contrast(one, other):
@@ -99,7 +60,7 @@ def expect_marked_when_selected(browser, block):
 
 def check_bakery(browser):
     for scheme in ["light", "dark"]:
-        emulate(browser, scheme, is_forced=True)
+        emulate(browser, scheme=scheme, is_forced=True)
         expect_words_on(browser, "[data-block='Early Bird Bakery']", BROWN)
         expect_words_on(browser, "[data-block='Opening hours']", WHITE)
         expect_edges(browser)
@@ -120,11 +81,11 @@ def check_every_look(browser):
         ("Blank flyer", "Plum"),
     ]:
         for label in ["New", template, theme]:
-            press(browser, label)
+            browser.press(label)
         for scheme in ["light", "dark"]:
-            emulate(browser, scheme, is_forced=False)
+            emulate(browser, scheme=scheme, is_forced=False)
             usual = insides(browser)
-            emulate(browser, scheme, is_forced=True)
+            emulate(browser, scheme=scheme, is_forced=True)
             for at, (wanted, found) in enumerate(zip(usual, insides(browser), strict=True)):
                 assert colors_in(found) == colors_in(wanted), (template, scheme, at)
             expect_edges(browser)
@@ -134,8 +95,7 @@ def check_every_look(browser):
 
 def check_site(browser):
     browser.find(".paper")
-    size = {"width": 1600, "height": 1400, "deviceScaleFactor": 1, "mobile": False}
-    browser.call("Emulation.setDeviceMetricsOverride", **size)
+    resize(browser, 1600, 1400)
     check_bakery(browser)
     check_every_look(browser)
 

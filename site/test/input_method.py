@@ -6,7 +6,7 @@ A page test types whole keys, and has no input method.
 import sys
 
 sys.dont_write_bytecode = True
-from two_pages import check_in_chromium
+from shared.chromium import check_in_chromium
 
 
 def check_composing(browser):
@@ -14,8 +14,7 @@ def check_composing(browser):
     field = browser.find("#field-detail")
 
     def shown():
-        next_frame = "new Promise(requestAnimationFrame)"
-        browser.call("Runtime.evaluate", expression=next_frame, awaitPromise=True)
+        browser.next_frame()
         message = browser.run("document.querySelector('#limit-detail').textContent")
         return browser.run(f"{field}.value"), "The limit is 60" in message
 

@@ -6,8 +6,10 @@ A page test can measure a picture, but can't see what the browser paints there.
 import sys
 
 sys.dont_write_bytecode = True
-from slow_pictures import FORM, add_helpers, give, press, result_of, start_blank, wait_until
-from two_pages import check_in_chromium, page_sizes
+from shared.chromium import check_in_chromium
+from shared.pdf import page_sizes
+from shared.picture_files import FORM, add_helpers, give, start_blank
+from shared.screen import emulate, pixels, resize
 
 RED, GREEN, BLUE, BLACK = (255, 0, 0), (0, 255, 0), (0, 0, 255), (0, 0, 0)
 
@@ -34,18 +36,11 @@ def phone_photo(width, height, size=0):
 
 def corner_colors(browser, place):
     """What's on the screen in the middle of each quarter of the picture, in reading order."""
-    image = browser.find(f"{place} image")
-    result_of(browser, f"{image}.decode()")
-    screen = browser.call("Page.captureScreenshot")["data"]
-    return result_of(browser, f"""(async () => {{
-      const bytes = Uint8Array.from(atob('{screen}'), letter => letter.charCodeAt(0))
-      const screen = await createImageBitmap(new Blob([bytes]))
-      const pen = new OffscreenCanvas(screen.width, screen.height).getContext('2d')
-      pen.drawImage(screen, 0, 0)
-      const {{x, y, width, height}} = {image}.getBoundingClientRect()
-      return [[1, 1], [3, 1], [1, 3], [3, 3]].map(([across, down]) =>
-        [...pen.getImageData(x + width * across / 4, y + height * down / 4, 1, 1).data.slice(0, 3)])
-    }})()""")
+    image = f"{place} image"
+    browser.result_of(f"{browser.find(image)}.decode()")
+    [rows] = pixels(browser, image)
+    height, width = len(rows), len(rows[0])
+    return [rows[height * down // 4][width * across // 4] for down in [1, 3] for across in [1, 3]]
 
 
 def expect_colors(browser, place, wanted):
@@ -57,11 +52,11 @@ def expect_colors(browser, place, wanted):
 
 
 def expect_everywhere(browser, wanted):
-    press(browser, "Folded")
-    press(browser, "Pick it up")
+    browser.press("Folded")
+    browser.press("Pick it up")
     expect_colors(browser, "[data-paper='1']", wanted)
     expect_colors(browser, ".face [data-panel='1']", wanted)
-    press(browser, "Flat sheet")
+    browser.press("Flat sheet")
     expect_colors(browser, ".sides [data-panel='1']", wanted)
     emulate(browser, "print")
     expect_colors(browser, ".printout [data-panel='1']", wanted)
@@ -71,20 +66,15 @@ def expect_everywhere(browser, wanted):
     assert len(page_sizes(pdf)) == 2 and b"/Subtype /Image" in pdf
 
 
-def emulate(browser, media):
-    stillness = [{"name": "prefers-reduced-motion", "value": "reduce"}]
-    browser.call("Emulation.setEmulatedMedia", media=media, features=stillness)
-
-
 def choose(browser, file):
     before = browser.run("localStorage.flyer")
     give(browser, file, FORM)
-    wait_until(browser, f"localStorage.flyer != {before!r}")
+    browser.wait_until(f"localStorage.flyer != {before!r}")
 
 
 def check_pixels(browser):
     start_blank(browser)
-    press(browser, "Add picture")
+    browser.press("Add picture")
     ground = browser.run(browser.find(".printout [data-panel='1'] > rect") + ".getAttribute('fill')")
     brown = tuple(bytes.fromhex(ground[1:]))
 
@@ -109,8 +99,8 @@ def check_nothing_is_fetched(browser):
           URL.createObjectURL)
         HTMLAnchorElement.prototype.click = () => {}
     """)
-    press(browser, "Save to a file")
-    wait_until(browser, "!!window.download")
+    browser.press("Save to a file")
+    browser.wait_until("!!window.download")
     hostile = """download.text().then(text => {
       const card = JSON.parse(text), address = location.origin + '/logo.png'
       card.items[0].block.own.file_name = `<img src="${address}">`
@@ -128,8 +118,7 @@ def check_nothing_is_fetched(browser):
 
 def check_site(browser):
     add_helpers(browser)
-    size = {"width": 1400, "height": 1000, "deviceScaleFactor": 1, "mobile": False}
-    browser.call("Emulation.setDeviceMetricsOverride", **size)
+    resize(browser, 1400, 1000)
     emulate(browser, "screen")
     check_pixels(browser)
     check_largest(browser)

@@ -7,7 +7,7 @@ import json
 import sys
 
 sys.dont_write_bytecode = True
-from two_pages import check_in_chromium
+from shared.chromium import check_in_chromium
 
 RUNS_LEFTWARD = {
     "ברוכים הבאים!": True,

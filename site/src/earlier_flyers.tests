@@ -4,7 +4,7 @@ import json
 import sha256
 import test_tabs { BrowserTab, css, open_tab }
 import ./helpers {
-  all_blocks, choose_new, drop_picture, findings, messages, open_file, saved_in, showing,
+  all_blocks, blocks_on, choose_new, drop_picture, findings, messages, open_file, saved_in, showing,
 }
 import ./rules/blocks { Block }
 import ./rules/flyer { Flyer }
@@ -45,6 +45,73 @@ fn type_a_letter(tab: BrowserTab) {
   tab.press_in("Name", "end")
   tab.press("x")
   tab.click("Done")
+}
+
+test "a flyer that a sample replaced can be had back after a reload" {
+  tab = open_tab("/")
+  tab.press_in("Edit Early Bird Bakery", "enter")
+  tab.type("Name", "Rosa's Bread")
+  choose_new(tab, "Florist sample")
+  tab.reload()
+  choose_new(tab, "Earlier flyers")
+  tab.click("Rosa's Bread (roll fold, 16 blocks)")
+  expect blocks_on(tab, 1) == ["Picture: wheat", "Rosa's Bread"]
+}
+
+fn bring_back(tab: BrowserTab, number: Int) {
+  choose_new(tab, "Earlier flyers")
+  tab.click("Shop {number} (half fold, 1 block)")
+}
+
+type Step = blank | sample | file | earlier | undo | reload | other_tab
+
+test "however a flyer is replaced, and whatever comes after, it can be had back" {
+  set_time_limit(120s)
+  replacing = each(Step.blank, Step.sample, Step.file, Step.earlier)
+  steps = [Step.file, replacing, each(Step.undo, Step.reload, Step.other_tab)]
+  tab = showing(named("Shop 0"))
+
+  // These are the numbers of the shops whose flyers were on the page when another took their place.
+  var replaced = List<Int>()
+  for at, step in steps {
+    shown = all_blocks(tab).first()?.strip_prefix("Shop ")?.to_int()
+    match step {
+      :blank => choose_new(tab, "Blank flyer")
+      :sample => choose_new(tab, "Bike shop sample")
+      :file => open_file(tab, json.encode(named("Shop {at + 1}")))
+      :earlier => bring_back(tab, replaced.first() else continue)
+      :undo => tab.press("ctrl+z")
+      :reload => tab.reload()
+      :other_tab => tab.store(:local, "flyer", json.encode(named("Shop {at + 1}")))
+    }
+
+    is_replacing = step is :blank | :sample | :file | :earlier
+    if is_replacing and shown is some(number) { replaced.push(number) }
+  }
+
+  tab.reload()
+  for number in replaced {
+    bring_back(tab, number)
+    expect all_blocks(tab) == ["Shop {number}"]
+  }
+}
+
+test "going back and forth between two flyers lists each just once" {
+  tab = showing(named("Shop 1"))
+  open_file(tab, json.encode(named("Shop 2")))
+  for number in [1, 2, 1] { bring_back(tab, number) }
+  choose_new(tab, "Earlier flyers")
+  expect tab.texts(css(entry)) == ["Shop 2 (half fold, 1 block)", "Shop 1 (half fold, 1 block)"]
+}
+
+test "looking through the samples adds nothing to the earlier flyers" {
+  tab = showing(named("Shop 1"))
+  for choice in ["Bakery sample", "Blank flyer", "Florist sample", "Bike shop sample"] {
+    choose_new(tab, choice)
+  }
+
+  choose_new(tab, "Earlier flyers")
+  expect tab.texts(css(entry)) == ["Shop 1 (half fold, 1 block)"]
 }
 
 test "going back and forth between two flyers doesn't push out a third, or its picture" {

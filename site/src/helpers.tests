@@ -79,3 +79,40 @@ pub fn drop_picture(tab: BrowserTab, name: Str, contents: [u8], number: Int) {
   tab.add_file(name, "image/png", contents)
   tab.drop_files(paper(number), [name])
 }
+
+// Where each block of a panel starts in a preview or the printout, in tenths of a millimeter down
+// from the sheet's top edge.
+fn drawn_starts(tab: BrowserTab, place: Str, number: Int) -> List<Int> {
+  group = "{place} [data-panel='{number}'] > g"
+  List.filled_by(tab.count(css(group)), at => {
+    shift = tab.attribute(css("{group}:nth-of-type({at + 1})"), "transform") else panic("no place")
+    shift.cut(' ').1?.strip_suffix(")")?.to_int() else panic("it's moved across and down")
+  })
+}
+
+// Where they start in the printout, once the folded preview is seen to agree.
+pub fn starts(tab: BrowserTab, number: Int) -> List<Int> {
+  folded = drawn_starts(tab, ".face", number)
+  tab.set_printing(true)
+  expect drawn_starts(tab, ".printout", number) == folded
+  tab.set_printing(false)
+  folded
+}
+
+// The browser lays out the editor's panels, so those have to be measured. This is for A4.
+pub fn expect_in_editor(tab: BrowserTab, number: Int, wanted: [Int]) {
+  panel = tab.bounding_box(paper(number))
+  boxes = tab.bounding_boxes(css("[data-paper='{number}'] .block"))
+  expect boxes.size == wanted.size
+  for at, box in boxes {
+    expect ((box.y - panel.y) / panel.height * 2100.0 - F64(wanted[at])).abs() <= 2.0
+  }
+}
+
+pub fn expect_everywhere(tab: BrowserTab, number: Int, wanted: [Int]) {
+  expect starts(tab, number) == wanted
+  expect_in_editor(tab, number, wanted)
+  tab.click("Flat sheet")
+  expect drawn_starts(tab, ".sides", number) == wanted
+  tab.click("Folded")
+}

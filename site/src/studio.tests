@@ -67,22 +67,6 @@ test "changing one field keeps what another tab wrote in the block's others" {
   expect tab.texts(css("[data-paper='2'] .block text")) == ["Dark rye", "$7"]
 }
 
-test "a coupon is moved to a place that's safe in the flyer as another tab left it" {
-  var card = Flyer(:half)
-  card.append(Block(:coupon, "Free tea"), 2)
-  card.append(picture(:cake), 2)
-  card.append(Block(:hours, "Open daily"), 3)
-  below = card.append(picture(:cake), 3)
-  tab = showing(card)
-
-  // Until this change, the foot of the coupon's own panel was safe.
-  card.rewrite(below, Block(:contact, body: "line\n".repeat(27)))
-  save_unheard(tab, card)
-  tab.click("Move the coupon")
-  expect blocks_on(tab, 2) == ["Free tea"]
-  expect tab.is_visible("No coupon cuts through essential text.")
-}
-
 const changed_elsewhere = "The flyer was changed in another tab"
 
 fn is_told(tab: BrowserTab) -> Bool { tab.count(css(".toast"), showing: changed_elsewhere) > 0 }

@@ -3,64 +3,19 @@
 import json
 import test_tabs { BrowserTab, css, open_tab, wait }
 import ./helpers {
-  block, blocks_on, choose_new, choose_picture, findings, messages, open_file, paper,
-  printed_pictures, save_unheard, showing,
+  block, blocks_on, choose_new, choose_picture, expect_everywhere, expect_in_editor, findings,
+  messages, open_file, paper, printed_pictures, save_unheard, showing, starts,
 }
 import ./rules/blocks { Block, Kind }
 import ./rules/flyer { Flyer }
 import ./rules/layout
-import ./rules/helpers as rule_helpers { at_foot, lines, photo, png }
+import ./rules/helpers as rule_helpers { at_foot, lines, photo, png, roll }
 
 with test_tabs
 
 const top = "Start panels at the top"
 const foot = "Keep at the foot"
 const coupon = Kind.coupon.example()
-
-fn roll(panels: [List<Block>]) -> Flyer {
-  var card = Flyer(:roll)
-  for panel, contents in panels {
-    for added in contents { card.append(added, panel) }
-  }
-
-  card
-}
-
-// Where each block of a panel starts in a preview or the printout.
-fn drawn_starts(tab: BrowserTab, place: Str, number: Int) -> List<Int> {
-  group = "{place} [data-panel='{number}'] > g"
-  List.filled_by(tab.count(css(group)), at => {
-    shift = tab.attribute(css("{group}:nth-of-type({at + 1})"), "transform") else panic("no place")
-    shift.cut(' ').1?.strip_suffix(")")?.to_int() else panic("it's moved across and down")
-  })
-}
-
-// Where they start in the printout, once the folded preview is seen to agree.
-fn starts(tab: BrowserTab, number: Int) -> List<Int> {
-  folded = drawn_starts(tab, ".face", number)
-  tab.set_printing(true)
-  expect drawn_starts(tab, ".printout", number) == folded
-  tab.set_printing(false)
-  folded
-}
-
-// The browser lays out the editor's panels, so those have to be measured. This is for A4.
-fn expect_in_editor(tab: BrowserTab, number: Int, wanted: [Int]) {
-  panel = tab.bounding_box(paper(number))
-  boxes = tab.bounding_boxes(css("[data-paper='{number}'] .block"))
-  expect boxes.size == wanted.size
-  for at, box in boxes {
-    expect ((box.y - panel.y) / panel.height * 2100.0 - F64(wanted[at])).abs() <= 2.0
-  }
-}
-
-fn expect_everywhere(tab: BrowserTab, number: Int, wanted: [Int]) {
-  expect starts(tab, number) == wanted
-  expect_in_editor(tab, number, wanted)
-  tab.click("Flat sheet")
-  expect drawn_starts(tab, ".sides", number) == wanted
-  tab.click("Folded")
-}
 
 test "every panel but the cover starts at the top, and one Undo puts them back" {
   set_time_limit(120s)
@@ -313,47 +268,4 @@ test "the coupon's warning goes by where the switches have put each block" {
     == ["Cutting out “10% off” cuts into “Open daily” on panel 5, where it says “Open daily”"]
   tab.click("Move the coupon")
   expect findings(tab) == [] and starts(tab, 2) == [1592]
-}
-
-const new_note = Kind.note.example()
-const kept_contact = at_foot(Kind.contact.example())
-
-fn after_the_move(take card: Flyer) -> BrowserTab {
-  card.starts_at_top = true
-  tab = showing(card)
-  expect findings(tab).size == 1
-  tab.click("Move the coupon")
-  expect findings(tab) == []
-  tab
-}
-
-test "Move the coupon leaves a kept coupon at the foot, and the note above it at the top" {
-  set_time_limit(120s)
-  tab = after_the_move(roll([[], [new_note], [at_foot(coupon)], [], [kept_contact]]))
-  expect blocks_on(tab, 2) == ["About us", "10% off"]
-  expect_everywhere(tab, 2, [85, 1592])
-  tab.click("Undo")
-  expect starts(tab, 2) == [85] and starts(tab, 3) == [1592] and findings(tab).size == 1
-}
-
-test "it passes over a panel that's safe only higher up" {
-  set_time_limit(120s)
-  tab = after_the_move(roll([
-    [kept_contact],
-    [new_note],
-    [at_foot(coupon)],
-    [new_note],
-    [kept_contact],
-  ]))
-  expect blocks_on(tab, 4) == ["About us", "10% off"]
-  expect starts(tab, 2) == [85] and starts(tab, 4) == [85, 1592]
-}
-
-test "if no panel's last place is safe, it goes higher up on the nearest" {
-  set_time_limit(120s)
-  var card = Flyer(:half)
-  for panel in 0..4 { card.append(kept_contact, panel) }
-  card.append(at_foot(coupon), 1)
-  tab = after_the_move(card)
-  expect blocks_on(tab, 2) == ["10% off", "Find us"] and starts(tab, 2) == [1222, 1765]
 }

@@ -22,6 +22,15 @@ pub fn deli() -> Flyer {
   card
 }
 
+pub fn roll(panels: [List<Block>]) -> Flyer {
+  var card = Flyer(:roll)
+  for panel, contents in panels {
+    for added in contents { card.append(added, panel) }
+  }
+
+  card
+}
+
 // Each panel is a string, with a letter for each block on it.
 pub fn lettered(fold: Fold, panels: [Str]) -> Flyer {
   var made = Flyer(fold)

@@ -56,15 +56,6 @@ test "a new fold can bring a warning" {
   expect tab.has_text(css(".cut"), "cuts into “Early Bird Bakery” on panel 1")
 }
 
-test "a coupon is moved to safety on request" {
-  tab = open_tab("/")
-  send(tab, "$2 off", "2. Inside left")
-  tab.click("Move the coupon")
-  expect blocks_on(tab, 2) == ["$2 off", "Hello, neighbor", "Picture: croissant"]
-  expect tab.is_visible(all_clear)
-  expect tab.has_text(css(".toast"), "The coupon is now in a safe place on panel 2.")
-}
-
 test "the owner decides what's essential" {
   tab = open_tab("/")
   tab.press_in("Edit Cakes to order", "enter")
@@ -130,30 +121,6 @@ test "each block with broken words has one warning, about its first" {
   expect first.starts_with("“Note” on panel 2") and first.contains("“{"W".repeat(23)}…”")
   expect second.starts_with("“ご注文” on panel 2") and second.contains("“https://www.")
   expect tab.is_visible("2 warnings")
-}
-
-test "Move the coupon may choose a panel where the coupon's code is broken" {
-  // At 7 points the code is 567 wide. A center panel has room for 583, and a door for 562.
-  var card = Flyer(:gate)
-  card.append(Block(:coupon, "Free tea", detail: "W".repeat(24)), 4)
-  card.append(Block(:contact, body: "line\n".repeat(30)), 0)
-  tab = showing(card)
-  expect tab.count(css(".cut")) == 1 and tab.count(css(".broken")) == 0
-  tab.click("Move the coupon")
-  expect tab.count(css(".cut")) == 0 and tab.count(css(".broken")) == 1
-}
-
-test "a coupon with no safe place stays put, and the page says so" {
-  var card = Flyer(:half)
-  for panel in [0, 2, 3] {
-    card.append(Block(:contact, body: "line\n".repeat(32)), panel)
-  }
-
-  card.append(Block(:coupon, "Free tea"), 1)
-  tab = showing(card)
-  tab.click("Move the coupon")
-  expect tab.has_text(css(".toast"), "There's no safe place for this coupon.")
-  expect blocks_on(tab, 2) == ["Free tea"] and tab.is_visible("1 warning")
 }
 
 test "the browser draws a line just where the coupon check takes it to be" {

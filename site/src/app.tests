@@ -37,6 +37,21 @@ test "thicker paper narrows the flap further" {
   expect tab.is_visible("The flap is 4.1 mm narrower than the cover, so that it tucks in flat.")
 }
 
+test "Paper and colors says what each fold tucks in" {
+  tab = open_tab("/")
+  tab.type("Paper size", "US Letter")
+  tab.type("Thickness", "Brochure paper")
+  for (fold, sentence) in [
+    ("Half", "Nothing tucks inside this fold, so no panel is narrowed."),
+    ("Roll", "The flap is 3.2 mm narrower than the cover, so that it tucks in flat."),
+    ("Zigzag", "Nothing tucks inside a zigzag. When it's closed, panel 4 is on the back."),
+    ("Gate", "Each door is 3.1 mm narrower than the cover, so that it tucks in flat."),
+  ] {
+    tab.click("{fold} fold")
+    expect tab.texts(css(".tuck")) == [sentence]
+  }
+}
+
 test "every fold fits a phone, and a block's form doesn't hide the block" {
   set_time_limit(120s)
   tab = open_tab("/")

@@ -4,7 +4,8 @@ import json
 import sha256
 import test_tabs { BrowserTab, css, open_tab }
 import ./helpers {
-  all_blocks, blocks_on, choose_new, drop_picture, findings, messages, open_file, saved_in, showing,
+  all_blocks, blocks_on, choose_new, chosen_colors, drop_picture, findings, messages, open_file,
+  saved_in, showing,
 }
 import ./rules/blocks { Block }
 import ./rules/flyer { Flyer }
@@ -200,6 +201,19 @@ test "files that are opened again and again are each listed once" {
   expect listed(tab) == ["Dinner", "Lunch", "Christmas"]
 }
 
+test "a sample takes the paper that she has, and an earlier flyer brings its own" {
+  var dinner = named("Dinner"), lunch = named("Lunch")
+  (dinner.paper, dinner.weight) = (:legal, :card)
+  (lunch.paper, lunch.weight) = (:letter, :brochure)
+  tab = showing(dinner, earlier: [lunch])
+  choose_new(tab, "Florist sample")
+  expect blocks_on(tab, 1).last() == "Petal & Stem"
+  expect tab.value("Paper size") == "legal" and tab.value("Thickness") == "card"
+  open_newest(tab, "Lunch")
+  expect all_blocks(tab) == ["Lunch"]
+  expect tab.value("Paper size") == "letter" and tab.value("Thickness") == "brochure"
+}
+
 const chromium_quota = 5 * 1024 * 1024
 const question = "Go on without keeping your flyer?"
 
@@ -247,6 +261,21 @@ test "with no room to keep her flyer she's asked first, and saying no changes no
   expect ["flyer", "shelf"].map(key => tab.stored(:local, key)) == saved
   tab.reload()
   expect all_blocks(tab).has("Mine")
+}
+
+test "saying no leaves Undo and Redo as they were" {
+  set_time_limit(120s)
+  tab = with_mine()
+  tab.click("Done")
+  tab.click("Fern")
+  tab.click("Undo")
+  leave_room(tab, 2000)
+  choose_new(tab, "Blank flyer")
+  tab.click("Cancel")
+  tab.click("Redo")
+  expect blocks_on(tab, 1).last() == "Mine" and chosen_colors(tab) == "Fern"
+  for _ in 0..2 { tab.click("Undo") }
+  expect blocks_on(tab, 1).last() == "Early Bird Bakery" and chosen_colors(tab) == "Crust"
 }
 
 test "saying yes opens the other flyer, and leaves the list as it was" {
@@ -310,6 +339,7 @@ test "however little room there is, no saved flyer is lost unless she agrees" {
     is_asked = tab.is_visible(question)
     answers.add(is_asked)
     if is_asked { tab.click("Cancel") }
+    expect tab.is_disabled("Undo") == is_asked
 
     // Lunch may go only as the twenty-first flyer, and not if it's the one that she opened.
     names = saved_names(tab)

@@ -1,7 +1,8 @@
 import json
 import test_tabs { BrowserTab, css, open_tab }
 import ./helpers {
-  all_blocks, blocks_on, choose_new, open_file, paper, save_unheard, saved_in, send, showing,
+  all_blocks, blocks_on, choose_new, chosen_colors, open_file, paper, save_unheard, saved_in, send,
+  showing,
 }
 import ./rules/blocks { Block, picture }
 import ./rules/flyer { Flyer }
@@ -32,6 +33,19 @@ test "a burst of typing is one step to undo, and choosing the same fold is none"
   expect tab.value("Heading") == "Find us" and tab.is_disabled("Undo")
   tab.click("Redo")
   expect tab.value("Heading") == "Visit"
+}
+
+test "Undo goes back 200 steps, and no further" {
+  set_time_limit(120s)
+  tab = showing(Flyer(:roll))
+  expect chosen_colors(tab) == "Crust"
+  for at in 0..201 { tab.click(["Fern", "Harbor", "Plum"][at % 3]) }
+  for _ in 0..200 {
+    expect tab.is_enabled("Undo")
+    tab.click("Undo")
+  }
+
+  expect tab.is_disabled("Undo") and chosen_colors(tab) == "Fern"
 }
 
 test "Delete removes the selected block, but not from inside a field" {
@@ -70,6 +84,21 @@ test "changing one field keeps what another tab wrote in the block's others" {
 const changed_elsewhere = "The flyer was changed in another tab"
 
 fn is_told(tab: BrowserTab) -> Bool { tab.count(css(".toast"), showing: changed_elsewhere) > 0 }
+
+test "the keys undo and redo, but Redo leaves alone what another tab has saved" {
+  tab = showing(Flyer(:roll))
+  tab.click("Fern")
+  for (keys, colors) in [("ctrl+z", "Crust"), ("ctrl+shift+z", "Fern"), ("ctrl+z", "Crust")] {
+    tab.press(keys)
+    expect chosen_colors(tab) == colors
+  }
+
+  var card = json.decode<Flyer>(saved_in(tab))
+  card.theme = :plum
+  save_unheard(tab, card)
+  tab.click("Redo")
+  expect chosen_colors(tab) == "Plum" and is_told(tab) and saved_in(tab) == json.encode(card)
+}
 
 fn two_loaves() -> Flyer {
   var card = Flyer(:half)

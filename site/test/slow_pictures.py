@@ -3,6 +3,7 @@
 
 A page test waits for each read to finish, so here the browser's decoder is held back.
 """
+import json
 import sys
 import time
 
@@ -66,6 +67,45 @@ def check_place_goes(browser):
         assert is_told == is_unchanged == has_gone, meanwhile
 
 
+def named(name):
+    headline = {"kind": "headline", "title": name, "is_essential": True}
+    return {"fold": "half", "items": [{"id": 1, "panel": 0, "block": headline}], "next_id": 2}
+
+
+def check_other_version_is_opened(browser):
+    """Two versions of one flyer have one identity, but a picture is meant for just one of them."""
+    open_lunch = ["New", "Earlier flyers", "Lunch (half fold, 1 block)"]
+    for is_undone in [False, True]:
+        for key, value in [("flyer", named("Dinner")), ("shelf", [named("Lunch")])]:
+            browser.run(f"localStorage.{key} = {json.dumps(json.dumps(value))}")
+        browser.reload()
+        for label in open_lunch:
+            browser.press(label)
+        browser.click("[data-block='Lunch']")
+        browser.run(f"{browser.find('#field-title')}.select()")
+        browser.call("Input.insertText", text="Lunch 2")
+        browser.find("[data-block='Lunch 2']")
+
+        browser.run("hold()")
+        give(browser, SHOP, "[data-paper='2']")
+        for label in open_lunch:
+            browser.press(label)
+        browser.find("[data-block='Lunch']")
+        saved = browser.run("localStorage.flyer")
+        lunch_2 = json.loads(browser.run("localStorage.shelf"))[0]
+        assert lunch_2["given_identity"] == json.loads(saved)["given_identity"]
+        if is_undone:
+            browser.press("Undo")
+
+        browser.run("release()")
+        outcome = browser.find(".toast[data-kind=error], [data-paper='2'] [data-block='shop.png']")
+        is_told = "block or panel that you chose has gone" in browser.run(f"{outcome}.textContent")
+        is_unchanged = browser.run("localStorage.flyer") == saved
+        assert is_told == is_unchanged == (not is_undone), is_undone
+        names = browser.run("[...document.querySelectorAll('.block')].map(it => it.dataset.block)")
+        assert names == (["Lunch 2", "shop.png"] if is_undone else ["Lunch"]), names
+
+
 def check_form_goes_while_choosing(browser):
     start_blank(browser)
     browser.press("Add picture")
@@ -95,6 +135,7 @@ def check_site(browser):
     check_print_waits(browser)
     check_place_goes(browser)
     check_form_goes_while_choosing(browser)
+    check_other_version_is_opened(browser)
 
 
 if __name__ == "__main__":

@@ -1,8 +1,9 @@
+import json
 import test_tabs { css, open_tab }
 import ../helpers { blocks_on, drop_picture, findings, printed_pictures, send, showing }
-import ../rules/blocks { Block }
+import ../rules/blocks { Block, Kind }
 import ../rules/flyer { Flyer }
-import ../rules/helpers as rule_helpers { deli, photo, png }
+import ../rules/helpers as rule_helpers { deli, lines, photo, png, roll }
 
 with test_tabs
 
@@ -192,4 +193,43 @@ test "a coupon behind her map brings a warning, which either button clears, and 
   tab.click("Edit map.png")
   tab.click("cake")
   expect findings(tab) == [] and blocks_on(tab, 3) == ["10% off"]
+}
+
+test "four kinds of warning at once come in one order, on the page and in the print dialog" {
+  set_time_limit(120s)
+  order = "https://www.cornerdeli.example/order/christmas-hampers/for-the-whole-family"
+  tab = showing(roll([
+    [],
+    [Block(:note, "Order", body: order)],
+    [Kind.coupon.example()],
+    [lines(60)],
+    [Kind.contact.example()],
+  ]))
+
+  drop_picture(tab, "logo.png", png(300, 300), 1)
+  sentences: List<Text> = [
+    "Cutting out “10% off” cuts into “Find us” on panel 5, where it says "
+      + "“Find us / 1 Main Street / 555-0100”",
+    "Panel 4 is so full that its type is hard to read. Move a block off it.",
+    "“Order” on panel 2 has a word that's too long for one line, so it's broken: "
+      + "“https://www.cornerdeli.…”. Shorten it, or try a fold with wider panels.",
+    "“logo.png” on panel 1 prints at 92 pixels to the inch, so it may look blurry. "
+      + "Make it smaller, or use a larger file.",
+  ]
+
+  expect tab.is_visible("4 warnings") and findings(tab) == sentences
+  tab.click("Print…")
+  expect tab.texts(css(".reminders li")) == sentences and tab.is_enabled("Print anyway")
+}
+
+test "a warning's button keeps the focus when the warning above it goes" {
+  var card = Flyer(:roll)
+  tea = card.append(Block(:coupon, "Free tea"), 2)
+  card.append(Block(:coupon, "Free cake"), 2)
+  card.append(photo(1200, 800), 4)
+  tab = showing(card)
+  tab.focus(css(".cut:nth-of-type(2) .ghost"))
+  card.remove(tea)
+  tab.store(:local, "flyer", json.encode(card))
+  expect tab.count(css(".cut")) == 1 and tab.is_focused("It's not essential")
 }

@@ -102,18 +102,31 @@ fn catch_up(still_holds: fn(Flyer, Flyer) -> Bool) -> Bool {
 }
 
 // This is for a change that names no block or panel, and so suits whatever flyer is saved.
-fn change(make_change: fn(edit Flyer)) {
+fn reread_and_change(make_change: fn(edit Flyer)) {
   @store.read_again()
-  apply(make_change)
+  change_as_shown(make_change)
 }
 
-fn apply(make_change: fn(edit Flyer), typed_block: Int? = none) {
+// Makes one step to undo. It doesn't look at what's saved, so its caller has to have done that.
+fn change_as_shown(make_change: fn(edit Flyer), typed_block: Int? = none) {
   var changed = copy @draft
   make_change(edit changed)
   if changed == @draft { return }
   if typed_block is none or typed_block != @typing_in { @history.record(current_version()) }
   @typing_in = typed_block
   save(changed)
+}
+
+// The same, for a change that mustn't stand unless it's saved. If the save fails, this puts back
+// the flyer and its history, and returns false.
+fn change_as_shown_if_it_saves(make_change: fn(edit Flyer)) -> Bool {
+  (before, steps) = (copy @draft, copy @history)
+  change_as_shown(make_change)
+  if not @store.has_failed { return true }
+
+  @history = steps
+  save(before)
+  false
 }
 
 pub fn step_back() {
@@ -137,18 +150,20 @@ fn restore(version: Version) {
 }
 
 pub fn choose_fold(fold: Fold) {
-  if fold != @draft.fold { change(it => rearranging.change_fold(edit it, fold)) }
+  if fold != @draft.fold {
+    reread_and_change(it => rearranging.change_fold(edit it, fold))
+  }
 }
 
-pub fn choose_paper(size: Paper) { change(it => it.paper = size) }
-pub fn choose_weight(weight: Weight) { change(it => it.weight = weight) }
-pub fn choose_theme(choice: Theme) { change(it => it.theme = choice) }
-pub fn start_at_top(is_on: Bool) { change(it => it.starts_at_top = is_on) }
+pub fn choose_paper(size: Paper) { reread_and_change(it => it.paper = size) }
+pub fn choose_weight(weight: Weight) { reread_and_change(it => it.weight = weight) }
+pub fn choose_theme(choice: Theme) { reread_and_change(it => it.theme = choice) }
+pub fn start_at_top(is_on: Bool) { reread_and_change(it => it.starts_at_top = is_on) }
 
 pub fn add(kind: Kind, panel: Int, index: Int) {
   if not catch_up((seen, saved) => two_tabs.is_same_panel(seen, saved, panel)) { return }
   var id: Int? = none
-  apply(it => id = it.add(kind.example(), panel, index))
+  change_as_shown(it => id = it.add(kind.example(), panel, index))
   select(id)
 }
 
@@ -163,13 +178,13 @@ pub fn move(id: Int, panel: Int, index: Int) -> ignorable Bool {
     two_tabs.is_untouched(seen, saved, id) and two_tabs.is_same_panel(seen, saved, panel)
   })
 
-  if is_sure { apply(it => it.move(id, panel, index)) }
+  if is_sure { change_as_shown(it => it.move(id, panel, index)) }
   is_sure
 }
 
 pub fn remove(id: Int) {
   if catch_up((seen, saved) => two_tabs.is_untouched(seen, saved, id)) {
-    apply(it => it.remove(id))
+    change_as_shown(it => it.remove(id))
   }
 }
 
@@ -181,7 +196,7 @@ pub fn move_to_safety(coupon: Int) -> Rescue {
   }
 
   var spot: Spot? = none
-  apply(it => spot = safe_spots.move_to_safety(edit it, coupon))
+  change_as_shown(it => spot = safe_spots.move_to_safety(edit it, coupon))
   if spot is some(found) { :moved(found) } else { :nowhere_safe }
 }
 
@@ -199,7 +214,7 @@ pub fn rewrite(id: Int, reword: fn(edit Block), is_typed: Bool = false) {
   })
 
   if is_sure {
-    apply(it => it.rewrite(id, merged), typed_block: if is_typed { id } else { none })
+    change_as_shown(it => it.rewrite(id, merged), typed_block: if is_typed { id } else { none })
   }
 }
 
@@ -222,25 +237,20 @@ pub fn place(own: OwnPicture, aim: Aim) {
   @store.read_again()
   if aim.flyer_number != @flyer_number { fail Refusal.gone }
 
-  (before, steps) = (copy @draft, copy @history)
-  match aim.target {
+  is_saved = match aim.target {
     :block(id) => {
-      var block = (before.item(id) else fail Refusal.gone).block
+      var block = (@draft.item(id) else fail Refusal.gone).block
       block.use_own(own)
-      apply(it => it.rewrite(id, block))
+      change_as_shown_if_it_saves(it => it.rewrite(id, block))
     }
     :panel(number, fold) => {
-      if fold != before.fold { fail Refusal.gone }
-      apply(it => it.append(blocks.own_picture(own), number))
+      if fold != @draft.fold { fail Refusal.gone }
+      change_as_shown_if_it_saves(it => it.append(blocks.own_picture(own), number))
     }
   }
 
   // A picture that's stored is still lost if the flyer that has it can't be saved.
-  if @store.has_failed {
-    @history = steps
-    save(before)
-    fail Refusal.no_room
-  }
+  if not is_saved { fail Refusal.no_room }
 }
 
 // Saved text that this page can't read might have any picture.
@@ -254,48 +264,40 @@ pub fn may_need_picture(digest: Str) -> Bool {
 
 pub data NoRoomToKeep { card: Flyer }
 
-// If her flyer can't be kept, this fails and changes nothing, unless she has `given_up` that very
-// one.
+// Puts her flyer under Earlier flyers, and `other` on the page. If there's no room to keep hers,
+// this fails and changes nothing, unless she has `given_up` that very one.
 pub fn open(other: Flyer, given_up: Flyer?) {
   @store.read_again()
-  if not keep_and_replace(other) {
-    if @draft != given_up { fail NoRoomToKeep { card: copy @draft } }
-    replace(other)
-  }
+  hers = copy @draft
+  if not shelf.is_worth_keeping(hers) { return replace(other) }
 
-  number_new_flyer()
-  select(none)
-}
-
-fn replace(other: Flyer) {
-  apply(it => it.replace_with(other.known_as(other.identity())))
-}
-
-// Returns false if there's no room, and then nothing has changed.
-fn keep_and_replace(other: Flyer) -> Bool {
-  (replaced, steps) = (copy @draft, copy @history)
-  if not shelf.is_worth_keeping(replaced) {
-    replace(other)
-    return true
-  }
-
-  earlier = @shelf_store.change(it => {
+  listed_before = @shelf_store.change(it => {
     before = copy it
-    kept = shelf.twin_of(it, replaced) else replaced
+    kept = shelf.twin_of(it, hers) else hers
     shelf.put(edit it, kept)
     before
   })
 
-  if not @shelf_store.has_failed {
-    replace(other)
+  // If hers has pushed out the one that she's opening, that's lost unless it's saved on the page.
+  is_pushed_out = listed_before.has(other) and not @earlier_flyers.has(other)
+  if not @shelf_store.has_failed and replace(other, must_be_saved: is_pushed_out) { return }
 
-    // If hers has pushed out the one that she's opening, that's lost unless it's saved on the page.
-    is_pushed_out = earlier.has(other) and not @earlier_flyers.has(other)
-    if not (is_pushed_out and @store.has_failed) { return true }
-    @history = steps
-    save(replaced)
+  // There's no room, so the list goes back to how it was.
+  @shelf_store.change(it => it = copy listed_before)
+  if @draft != given_up { fail NoRoomToKeep { card: copy @draft } }
+  replace(other)
+}
+
+// Returns false only if `other` had to be saved and couldn't be, and then nothing has changed.
+fn replace(other: Flyer, must_be_saved: Bool = false) -> ignorable Bool {
+  arrival = other.known_as(other.identity())
+  if not must_be_saved {
+    change_as_shown(it => it.replace_with(arrival))
+  } else if not change_as_shown_if_it_saves(it => it.replace_with(arrival)) {
+    return false
   }
 
-  @shelf_store.change(it => it = copy earlier)
-  false
+  number_new_flyer()
+  select(none)
+  true
 }

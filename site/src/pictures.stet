@@ -1,9 +1,11 @@
 // The bytes of the owner's own pictures, which are stored in the browser beside the flyer.
 import storage
 import widgets/toasts
+import ./earlier_flyers
 import ./picture_copies { PictureCopy }
 import ./rules/images { Image }
 import ./rules/picture_files { Refusal }
+import ./rules/shelf
 import ./studio
 
 const folder = "picture/"
@@ -90,12 +92,21 @@ action store_again() {
   }
 }
 
+// Saved text that this page can't read might have any picture.
+fn may_be_needed(digest: Str) -> Bool {
+  studio.read_again()
+  earlier_flyers.read_again()
+  studio.is_unreadable
+    or earlier_flyers.is_unreadable
+    or shelf.needs_picture(studio.draft, earlier_flyers.entries, digest)
+}
+
 fn free_if_unused(digest: Str, file: File) {
-  if studio.may_need_picture(digest) { return }
+  if may_be_needed(digest) { return }
   _ = await Storage.set_file(key_of(digest), none)
 
   // A tab may have begun to use it meanwhile.
-  if studio.may_need_picture(digest) { _ = await Storage.set_file(key_of(digest), file) }
+  if may_be_needed(digest) { _ = await Storage.set_file(key_of(digest), file) }
 }
 
 // Stores new pictures, and then makes the change that uses them. If either fails, nothing is kept.

@@ -1,6 +1,7 @@
 // Undo, redo and the other things that have keyboard shortcuts.
 import icons { Icon }
 import widgets/shortcuts
+import ../edits
 import ../studio
 
 pub type Command = undo | redo | remove
@@ -15,7 +16,7 @@ pub fn run(command: Command) {
   match command {
     :undo => studio.step_back()
     :redo => studio.step_forward()
-    :remove => if studio.selected is some(item) { studio.remove(item.id) }
+    :remove => if studio.selected is some(item) { edits.remove(item.id) }
   }
 }
 

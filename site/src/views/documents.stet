@@ -5,19 +5,20 @@ import uploads
 import widgets/dialog
 import widgets/menus
 import widgets/toasts
+import ../earlier_flyers { NoRoomToKeep }
 import ../picture_copies { PictureCopy }
 import ../pictures
 import ../rules/flyer { Flyer }
 import ../rules/flyer_file
 import ../rules/samples
 import ../rules/shelf
-import ../studio { NoRoomToKeep }
+import ../studio
 
 // Opens a flyer, once its pictures are stored. She's asked first if there's no room to keep hers.
 fn open(other: Flyer, news: Str, arrivals: [PictureCopy] = []) {
   var given_up: Flyer? = none
   loop {
-    await pictures.keep(arrivals, () => studio.open(other, given_up)) catch problem {
+    await pictures.keep(arrivals, () => earlier_flyers.open(other, given_up)) catch problem {
       NoRoomToKeep(hers) = problem else {
         reason = "the browser has no room to keep its pictures"
         toasts.show("That flyer wasn't opened, because {reason}.", kind: :error, duration: 9s)
@@ -92,10 +93,10 @@ pub view DocumentButtons() {
     <menus.MenuItem on.click={start(samples.bakery())}>"Bakery sample"</menus.MenuItem>
     <menus.MenuItem on.click={start(samples.florist())}>"Florist sample"</menus.MenuItem>
     <menus.MenuItem on.click={start(samples.bike_shop())}>"Bike shop sample"</menus.MenuItem>
-    if not studio.earlier_flyers.is_empty() {
+    if not earlier_flyers.entries.is_empty() {
       <menus.Submenu>
         view label() { "Earlier flyers" }
-        for at, earlier in studio.earlier_flyers key at {
+        for at, earlier in earlier_flyers.entries key at {
           <menus.MenuItem on.click={reopen(earlier)}>
             <span class="earlier">{shelf.describe(earlier)}</span>
           </menus.MenuItem>

@@ -1,6 +1,7 @@
 // The form for the block that's selected.
 import icons { Icon }
 import uploads
+import ../edits
 import ../opening
 import ../rules/blocks { Kind, Motif }
 import ../rules/flyer { Item }
@@ -31,7 +32,7 @@ pub view Editor(item: Item) {
   }
 
   fn send_to(panel: Int) {
-    if studio.move(item.id, panel, studio.draft.items.size) { show_on(panel) }
+    if edits.move(item.id, panel, studio.draft.items.size) { show_on(panel) }
   }
 
   <section
@@ -43,7 +44,7 @@ pub view Editor(item: Item) {
   >
     <header class="row">
       <h2>{item.block.kind.label}</h2>
-      <button class="ghost small end" on.click={studio.remove(item.id)}>
+      <button class="ghost small end" on.click={edits.remove(item.id)}>
         <Icon name={icons.trash_2}/>"Remove"
       </button>
       <button class="small" on.click={close(item.id)}>"Done"</button>
@@ -54,7 +55,7 @@ pub view Editor(item: Item) {
         type="checkbox"
         role="switch"
         checked={item.block.is_kept_at_foot}
-        on.change={studio.rewrite(item.id, it => it.is_kept_at_foot = checked)}
+        on.change={edits.rewrite(item.id, it => it.is_kept_at_foot = checked)}
       />
       "Keep at the foot"
     </label>
@@ -87,7 +88,7 @@ view Words(item: Item) {
     label={title}
     text={item.block.title}
     limit={limits.title}
-    on.enter={studio.rewrite(item.id, it => it.title = value, is_typed: true)}
+    on.enter={edits.rewrite(item.id, it => it.title = value, is_typed: true)}
   />
   <TextField
     name="body"
@@ -102,7 +103,7 @@ view Words(item: Item) {
         none
       }
     }
-    on.enter={studio.rewrite(item.id, it => it.body = value, is_typed: true)}
+    on.enter={edits.rewrite(item.id, it => it.body = value, is_typed: true)}
   />
   if detail is some(name) {
     <TextField
@@ -110,7 +111,7 @@ view Words(item: Item) {
       label={name}
       text={item.block.detail}
       limit={limits.detail}
-      on.enter={studio.rewrite(item.id, it => it.detail = value, is_typed: true)}
+      on.enter={edits.rewrite(item.id, it => it.detail = value, is_typed: true)}
     />
   }
   <Essential item={item}/>
@@ -122,7 +123,7 @@ view Essential(item: Item) {
       type="checkbox"
       role="switch"
       checked={item.block.is_essential}
-      on.change={studio.rewrite(item.id, it => it.is_essential = checked)}
+      on.change={edits.rewrite(item.id, it => it.is_essential = checked)}
     />
     "Essential: warn if a coupon cuts it"
   </label>
@@ -143,7 +144,7 @@ view Artwork(item: Item) {
       for size in PictureSize.all key size {
         <button
           aria-pressed={size == item.block.size}
-          on.click={studio.rewrite(item.id, it => it.size = size)}
+          on.click={edits.rewrite(item.id, it => it.size = size)}
         >
           {size.label}
         </button>
@@ -160,7 +161,7 @@ view Motifs(item: Item) {
       <button
         aria-label={motif.name}
         aria-pressed={item.block.is_drawing() and motif == item.block.motif}
-        on.click={studio.rewrite(item.id, it => it.use_drawing(motif))}
+        on.click={edits.rewrite(item.id, it => it.use_drawing(motif))}
       >
         <Icon name={drawing_of(motif)}/>
       </button>

@@ -1,3 +1,4 @@
+import ../edits
 import ../rules/folds { Fold }
 import ../studio
 
@@ -8,7 +9,7 @@ pub view FoldPicker() {
         class="plain"
         aria-label="{fold.label} fold"
         aria-pressed={fold == studio.sheet.fold}
-        on.click={studio.choose_fold(fold)}
+        on.click={edits.choose_fold(fold)}
       >
         <Sketch fold={fold}/>
         <span><b>{fold.label}</b><small>{fold.summary}</small></span>

@@ -1,17 +1,18 @@
 // Takes in the picture files that the owner chooses or drops, and tells her why if one is refused.
 import browser
 import widgets/toasts
+import ../aiming { Aim }
 import ../picture_copies
 import ../pictures
 import ../rules/blocks { OwnPicture }
 import ../rules/picture_files { Refusal }
-import ../studio { Aim }
+import ../studio
 
 pub live is_busy = take_in.running
 
 pub fn choose(files: [File], id: Int) {
   outlast_form.stop()
-  aim = studio.aim_at_block(id) else return
+  aim = aiming.aim_at_block(id) else return
   for file in files { take_in(file, aim) }
 }
 
@@ -27,7 +28,7 @@ pub action outlast_form(id: Int) {
 }
 
 pub fn drop(files: [File], panel: Int) {
-  aim = studio.aim_at_panel(panel) else return
+  aim = aiming.aim_at_panel(panel) else return
   for file in files { take_in(file, aim) }
 }
 
@@ -38,7 +39,7 @@ action take_in(file: File, aim: Aim) {
   {
     arrival = await picture_copies.from_chosen(file)
     own = OwnPicture { file_name: copy file_name, image: copy arrival.image }
-    await pictures.keep([arrival], () => studio.place(own, aim))
+    await pictures.keep([arrival], () => aiming.place(own, aim))
   } catch refusal {
     toasts.show(
       "“{file_name}” wasn't used, because {reason_for(refusal)}.",

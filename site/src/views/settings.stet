@@ -1,4 +1,5 @@
 // The choices that apply to the whole flyer.
+import ../edits
 import ../rules/paper { Paper, Weight, millimeters }
 import ../rules/themes { Theme }
 import ../studio
@@ -8,7 +9,7 @@ pub view Settings() {
     <h2>"Paper and colors"</h2>
     <label class="inline">
       "Paper size"
-      <select value={studio.sheet.paper} on.change={studio.choose_paper(value)}>
+      <select value={studio.sheet.paper} on.change={edits.choose_paper(value)}>
         for size in Paper.all key size {
           <option value={size.name}>{size.label}</option>
         }
@@ -16,7 +17,7 @@ pub view Settings() {
     </label>
     <label class="inline">
       "Thickness"
-      <select value={studio.sheet.weight} on.change={studio.choose_weight(value)}>
+      <select value={studio.sheet.weight} on.change={edits.choose_weight(value)}>
         for weight in Weight.all key weight {
           <option value={weight.name}>{weight.label}</option>
         }
@@ -31,7 +32,7 @@ pub view Settings() {
         type="checkbox"
         role="switch"
         checked={studio.draft.starts_at_top}
-        on.change={studio.start_at_top(checked)}
+        on.change={edits.start_at_top(checked)}
       />
       "Start panels at the top"
     </label>
@@ -56,7 +57,7 @@ view Swatch(theme: Theme) {
     class="plain"
     aria-label={theme.label}
     aria-pressed={theme == studio.theme}
-    on.click={studio.choose_theme(theme)}
+    on.click={edits.choose_theme(theme)}
   >
     <span
       class.serif={theme.headings == :serif_bold}

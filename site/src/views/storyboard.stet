@@ -1,6 +1,7 @@
 // The panels in the order that a customer discovers them, with blocks to drag between them.
 import uploads
 import extra/sortable
+import ../edits
 import ../opening
 import ../pictures
 import ../rules/flyer { cover }
@@ -22,7 +23,7 @@ pub view Storyboard() {
     @columns,
     placed => placed.id,
     placed => placed.block.name(),
-    on.move: studio.move(value.id, value.to.list, value.to.index),
+    on.move: edits.move(value.id, value.to.list, value.to.index),
   )
 
   <div

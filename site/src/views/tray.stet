@@ -2,6 +2,7 @@
 import icons { Icon }
 import page
 import extra/sortable/dragging { Point }
+import ../edits
 import ../rules/blocks { Kind }
 import ../studio
 
@@ -58,7 +59,7 @@ pub view Tray() {
 
   fn drop() {
     if @held is some(kind) and target_at(@drag.pointer) is some(place) {
-      studio.add(kind, place.panel, place.index)
+      edits.add(kind, place.panel, place.index)
     }
 
     let_go()
@@ -81,7 +82,7 @@ pub view Tray() {
         }
         on.click={
           is_by_key = event.click_count == 0
-          if is_by_key or not @was_dragged { studio.add_where_there_is_room(kind) }
+          if is_by_key or not @was_dragged { edits.add_where_there_is_room(kind) }
         }
       >
         <Icon name={icon_of(kind)}/>{kind.label}

@@ -3,6 +3,7 @@
 import icons { Icon }
 import unicode
 import widgets/toasts
+import ../edits
 import ../pictures
 import ../rules/cutting { Clash }
 import ../rules/layout { BrokenWord }
@@ -39,7 +40,7 @@ pub view Warnings() {
           <button class="small" on.click={move_to_safety(clash.coupon)}>"Move the coupon"</button>
           <button
             class="small ghost"
-            on.click={studio.rewrite(clash.victim, it => it.is_essential = false)}
+            on.click={edits.rewrite(clash.victim, it => it.is_essential = false)}
           >
             "It's not essential"
           </button>
@@ -70,7 +71,7 @@ pub view Warnings() {
 }
 
 fn move_to_safety(coupon: Int) {
-  match studio.move_to_safety(coupon) {
+  match edits.move_to_safety(coupon) {
     :moved(spot) => {
       toasts.show("The coupon is now in a safe place on panel {spot.panel + 1}.", kind: :success)
     }

@@ -1,0 +1,47 @@
+// A picture's file takes time to read. So its place is noted when she chooses the file, and looked
+// for again when the picture is ready.
+import ./rules/blocks { OwnPicture }
+import ./rules/folds { Fold }
+import ./rules/picture_files { Refusal }
+import ./rules/two_tabs
+import ./studio
+
+pub type Target = block(id: Int) | panel(number: Int, fold: Fold)
+pub data Aim { flyer_number: Int, target: Target }
+
+// These two give none if the view was out of date.
+pub fn aim_at_block(id: Int) -> Aim? {
+  if not studio.catch_up((seen, saved) => two_tabs.has_same_artwork(seen, saved, id)) {
+    return none
+  }
+
+  Aim { flyer_number: studio.flyer_number, target: :block(id) }
+}
+
+pub fn aim_at_panel(panel: Int) -> Aim? {
+  if not studio.catch_up((seen, saved) => two_tabs.is_same_panel(seen, saved, panel)) {
+    return none
+  }
+
+  Aim { flyer_number: studio.flyer_number, target: :panel(panel, studio.draft.fold) }
+}
+
+pub fn place(own: OwnPicture, aim: Aim) {
+  studio.read_again()
+  if aim.flyer_number != studio.flyer_number { fail Refusal.gone }
+
+  is_saved = match aim.target {
+    :block(id) => {
+      var block = (studio.draft.item(id) else fail Refusal.gone).block
+      block.use_own(own)
+      studio.change_as_shown_if_it_saves(it => it.rewrite(id, block))
+    }
+    :panel(number, fold) => {
+      if fold != studio.draft.fold { fail Refusal.gone }
+      studio.change_as_shown_if_it_saves(it => it.append(blocks.own_picture(own), number))
+    }
+  }
+
+  // A picture that's stored is still lost if the flyer that has it can't be saved.
+  if not is_saved { fail Refusal.no_room }
+}

@@ -4,10 +4,13 @@ import ./rules/blocks { OwnPicture }
 import ./rules/folds { Fold }
 import ./rules/picture_files { Refusal }
 import ./rules/two_tabs
+import ./sitting
 import ./studio
 
 pub type Target = block(id: Int) | panel(number: Int, fold: Fold)
-pub data Aim { flyer_number: Int, target: Target }
+
+// It's good only in that sitting, and not for another version of the same flyer.
+pub data Aim { sitting: Int, target: Target }
 
 // These two give none if the view was out of date.
 pub fn aim_at_block(id: Int) -> Aim? {
@@ -15,7 +18,7 @@ pub fn aim_at_block(id: Int) -> Aim? {
     return none
   }
 
-  Aim { flyer_number: studio.flyer_number, target: :block(id) }
+  Aim { sitting: sitting.current, target: :block(id) }
 }
 
 pub fn aim_at_panel(panel: Int) -> Aim? {
@@ -23,12 +26,12 @@ pub fn aim_at_panel(panel: Int) -> Aim? {
     return none
   }
 
-  Aim { flyer_number: studio.flyer_number, target: :panel(panel, studio.draft.fold) }
+  Aim { sitting: sitting.current, target: :panel(panel, studio.draft.fold) }
 }
 
 pub fn place(own: OwnPicture, aim: Aim) {
   studio.read_again()
-  if aim.flyer_number != studio.flyer_number { fail Refusal.gone }
+  if aim.sitting != sitting.current { fail Refusal.gone }
 
   is_saved = match aim.target {
     :block(id) => {

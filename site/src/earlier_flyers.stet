@@ -2,6 +2,7 @@
 import storage
 import ./rules/flyer { Flyer }
 import ./rules/shelf
+import ./sitting
 import ./studio
 
 live store = storage.slot("shelf", List<Flyer>(), shows_notice: false)
@@ -39,14 +40,15 @@ pub fn open(other: Flyer, given_up: Flyer?) {
 
 // Returns false only if `other` had to be saved and couldn't be, and then nothing has changed.
 fn replace(other: Flyer, must_be_saved: Bool = false) -> ignorable Bool {
-  arrival = other.known_as(other.identity())
+  // Its blocks are about to get new ids, after which it still has to be a version of its entry.
+  arrival = other.with_lasting_identity()
   if not must_be_saved {
     studio.change_as_shown(it => it.replace_with(arrival))
   } else if not studio.change_as_shown_if_it_saves(it => it.replace_with(arrival)) {
     return false
   }
 
-  studio.number_new_flyer()
+  sitting.begin()
   studio.select(none)
   true
 }

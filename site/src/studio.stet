@@ -8,16 +8,13 @@ import ./rules/flyer { Flyer }
 import ./rules/layout
 import ./rules/samples
 import ./rules/two_tabs
+import ./sitting
 
-var first_flyer = as_another(samples.bakery())
+var first_flyer = with_new_identity(samples.bakery())
 
 live store = storage.slot("flyer", @first_flyer, on.outside_change: follow_other_tab())
 
-// Each flyer that comes onto the page gets a number, which it keeps through edits and Undo.
-var flyers_seen = 0
-pub var flyer_number = 0
-
-data Version { flyer_number: Int, card: Flyer }
+data Version { sitting: Int, card: Flyer }
 
 var history = History<Version>.new(max_steps: 200)
 
@@ -27,7 +24,10 @@ var typing_in: Int? = none
 pub live can_undo = @history.can_undo()
 pub live can_redo = @history.can_redo()
 
-pub live draft = @store.value.known_as(@store.value.identity())
+// An older version of the page saved no identity, and without one each edit would make it another
+// flyer.
+pub live draft = @store.value.with_lasting_identity()
+
 pub live is_unreadable = @store.is_unreadable
 pub live sheet = @draft.sheet()
 pub live theme = @draft.theme
@@ -47,15 +47,10 @@ pub fn select(id: Int?) {
   @typing_in = none
 }
 
-fn current_version() -> Version { Version { flyer_number: @flyer_number, card: @draft } }
-
-pub fn number_new_flyer() {
-  @flyers_seen += 1
-  @flyer_number = @flyers_seen
-}
+fn current_version() -> Version { Version { sitting: sitting.current, card: @draft } }
 
 // A blank flyer, a sample or a file is never a version of an earlier flyer, however like one it is.
-pub fn as_another(card: Flyer) -> Flyer { card.known_as(page.uuid()) }
+pub fn with_new_identity(card: Flyer) -> Flyer { card.known_as(page.uuid()) }
 
 pub fn read_again() { @store.read_again() }
 
@@ -73,7 +68,7 @@ fn follow_other_tab() {
     select(none)
   }
 
-  if not two_tabs.is_same_flyer(@last_shown, @draft) { number_new_flyer() }
+  if two_tabs.seems_replaced(@last_shown, @draft) { sitting.begin() }
   @last_shown = @draft
 }
 
@@ -129,7 +124,7 @@ pub fn step_forward() {
 }
 
 fn restore(version: Version) {
-  @flyer_number = version.flyer_number
+  sitting.resume(version.sitting)
   var restored = copy @draft
   restored.restore(version.card)
   save(restored)

@@ -43,8 +43,9 @@ Item is Json
 
 pub fn Flyer.new(fold: Fold) -> Flyer { Flyer { fold } }
 
-// Which flyer this is a version of. One that has been given no identity is known by all that it
-// holds, so it has to be given that identity before it's changed.
+// Which flyer this is a version of, for Earlier flyers. It doesn't say whether the flyer on the
+// page has been replaced (see sitting.stet). One that was given no identity is known by all that it
+// holds.
 pub fn Flyer.identity(self) -> Text {
   @given_identity else codec.hex(sha256.sha256(json.encode(self))[..16])
 }
@@ -52,6 +53,12 @@ pub fn Flyer.identity(self) -> Text {
 pub fn Flyer.known_as(self, identity: Str) -> Flyer {
   Flyer { ..self, given_identity: Text(identity) }
 }
+
+// It has the identity that it had, but no change to what it holds can alter that any more.
+pub fn Flyer.with_lasting_identity(self) -> Flyer { @known_as(@identity()) }
+
+// This is for comparing what two flyers hold, whichever flyers they're versions of.
+pub fn Flyer.without_identity(self) -> Flyer { Flyer { ..self, given_identity: none } }
 
 pub fn Flyer.sheet(self) -> Sheet { Sheet { fold: @fold, paper: @paper, weight: @weight } }
 
@@ -71,8 +78,7 @@ pub fn Flyer.images(self) -> Set<Image> {
   Set.of(@items.filter_map(item => item.block.image()))
 }
 
-// It's the same flyer, with the same choices.
-pub spec fn Flyer.has_settings_of(self, other: Flyer) -> Bool {
+pub spec fn Flyer.has_identity_and_settings_of(self, other: Flyer) -> Bool {
   @given_identity == other.given_identity
     and @paper == other.paper
     and @weight == other.weight
@@ -115,7 +121,7 @@ pub fn Flyer.add(edit self, block: Block, panel: Int, index: Int) -> Int {
   require 0 <= panel < @fold.panel_count()
   claim is_permutation(@items, old @items + [Item { id: result, panel, block }])
   claim @items.filter(item => item.id != result) == old @items
-  claim @fold == old @fold and @has_settings_of(old self)
+  claim @fold == old @fold and @has_identity_and_settings_of(old self)
 
   id = @next_id
   @next_id += 1
@@ -141,7 +147,7 @@ pub fn Flyer.move(edit self, id: Int, panel: Int, index: Int) {
     @is_last_on_its_panel(id)
   }
 
-  claim @fold == old @fold and @has_settings_of(old self)
+  claim @fold == old @fold and @has_identity_and_settings_of(old self)
 
   from = @items.find_where(item => item.id == id) else return
   moved = Item { ..@items.remove(from), panel }
@@ -154,7 +160,7 @@ pub fn Flyer.move(edit self, id: Int, panel: Int, index: Int) {
 
 pub fn Flyer.remove(edit self, id: Int) {
   claim @items == (old @items).filter(item => item.id != id)
-  claim @fold == old @fold and @has_settings_of(old self)
+  claim @fold == old @fold and @has_identity_and_settings_of(old self)
 
   @items.retain(item => item.id != id)
   @arrangements.clear()
@@ -186,7 +192,7 @@ pub fn Flyer.replace_with(edit self, other: Flyer) {
   claim @next_id >= old @next_id and every item in @items { item.id >= old @next_id }
   claim @items.map(item => (item.panel, item.block))
     == other.items.map(item => (item.panel, item.block))
-  claim @fold == other.fold and @has_settings_of(other)
+  claim @fold == other.fold and @has_identity_and_settings_of(other)
 
   self = other.numbered_from(@next_id)
 }
@@ -217,7 +223,7 @@ spec fn is_sound(proposed: [Int], items: [Item], fold: Fold) -> Bool {
 // whatever is proposed, since an item goes to the nearest panel that keeps them true.
 pub fn Flyer.refold(edit self, fold: Fold, proposed: [Int]) {
   require proposed.size == @items.size
-  claim @fold == fold and @has_settings_of(old self)
+  claim @fold == fold and @has_identity_and_settings_of(old self)
 
   // Every block is kept, word for word and in order, and the cover has just what it had.
   claim @items.size == old @items.size

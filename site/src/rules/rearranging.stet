@@ -9,7 +9,7 @@ import ./sheet { Sheet }
 const cost_of_parting = 200_000
 
 pub fn change_fold(edit changing: Flyer, fold: Fold) {
-  claim changing.fold == fold and changing.has_settings_of(old changing)
+  claim changing.fold == fold and changing.has_identity_and_settings_of(old changing)
 
   // Every block is kept, word for word and in order, and the cover has just what it had.
   claim changing.items.map(item => item.id) == (old changing.items).map(item => item.id)

@@ -78,9 +78,10 @@ pub fn twin_of(shelf: [Flyer], card: Flyer) -> Flyer? {
   none
 }
 
-// A flyer's blocks get new ids each time that it's opened.
+// Whether she would see no difference. A flyer's blocks get new ids each time that it's opened, and
+// a file gets a new identity too.
 fn are_alike(one: Flyer, other: Flyer) -> Bool {
-  one.numbered_from(1).known_as("") == other.numbered_from(1).known_as("")
+  one.numbered_from(1).without_identity() == other.numbered_from(1).without_identity()
 }
 
 // A blank flyer or a sample can be had from New, so looking through those mustn't fill the shelf.

@@ -63,11 +63,12 @@ pub fn is_same_panel(seen: Flyer, saved: Flyer, panel: Int) -> Bool {
     and (seen.items.is_empty() or seen.items.any(item => is_same_block(seen, saved, item.id)))
 }
 
-// Whether it's still the same flyer. A blank one has nothing to be known by, so it's taken to be
-// the same until it has more than a first block.
-pub fn is_same_flyer(seen: Flyer, saved: Flyer) -> Bool {
-  if seen.items.is_empty() { return saved.items.size <= 1 }
-  seen.items.any(item => is_same_block(seen, saved, item.id))
+// Whether the other tab seems to have opened a flyer, rather than edited this one. Identities can't
+// tell, since it may have opened another version of this flyer (see sitting.stet). A blank flyer
+// has nothing to be known by, so it counts as edited until it has more than a first block.
+pub fn seems_replaced(seen: Flyer, saved: Flyer) -> Bool {
+  if seen.items.is_empty() { return saved.items.size > 1 }
+  not seen.items.any(item => is_same_block(seen, saved, item.id))
 }
 
 fn ids_on(card: Flyer, panel: Int) -> List<Int> { card.items_on(panel).map(item => item.id) }

@@ -70,8 +70,8 @@ test "a new picture merges with a new size, but not with another picture or a dr
 
 test "a flyer is still known after any one edit, but not once it's replaced" (step: Edit) {
   var saved = edited([step])
-  expect is_same_flyer(four_notes(), saved)
+  expect not seems_replaced(four_notes(), saved)
   saved.replace_with(four_notes())
-  expect not is_same_flyer(four_notes(), saved) and not is_same_flyer(Flyer(:half), saved)
-  expect is_same_flyer(Flyer(:half), lettered(:half, ["a"]))
+  expect seems_replaced(four_notes(), saved) and seems_replaced(Flyer(:half), saved)
+  expect not seems_replaced(Flyer(:half), lettered(:half, ["a"]))
 }

@@ -48,7 +48,7 @@ fn agrees_to_lose_hers() -> Bool {
 action start(template: Flyer) {
   queue if running
 
-  var card = studio.as_another(template)
+  var card = studio.with_new_identity(template)
   card.paper = studio.draft.paper
   card.weight = studio.draft.weight
   await open(card, "This is a new flyer.")
@@ -83,7 +83,7 @@ action open_file(file: File) {
     arrivals.push((await picture_copies.from_kept(image, bytes)) else continue)
   }
 
-  await open(studio.as_another(contents.flyer), "The flyer is open.", arrivals: arrivals)
+  await open(studio.with_new_identity(contents.flyer), "The flyer is open.", arrivals: arrivals)
 }
 
 pub view DocumentButtons() {

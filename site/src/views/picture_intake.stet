@@ -6,6 +6,7 @@ import ../picture_copies
 import ../pictures
 import ../rules/blocks { OwnPicture }
 import ../rules/picture_files { Refusal }
+import ../sitting
 import ../studio
 
 pub live is_busy = take_in.running
@@ -21,7 +22,7 @@ pub fn choose(files: [File], id: Int) {
 pub action outlast_form(id: Int) {
   restart if running
 
-  aim = Aim { flyer_number: studio.flyer_number, target: :block(id) }
+  aim = Aim { sitting: sitting.current, target: :block(id) }
   field = document.query_selector("#editor input[type=file]")?.as<HTMLInputElement>() else return
   _ = await field.next_change()
   if studio.selected?.id != id and field.files?.first() is some(file) { take_in(file, aim) }

@@ -1,5 +1,7 @@
 // A picture's file takes time to read. So its place is noted when she chooses the file, and looked
 // for again when the picture is ready.
+import ./history
+import ./other_tabs
 import ./rules/blocks { OwnPicture }
 import ./rules/folds { Fold }
 import ./rules/picture_files { Refusal }
@@ -14,7 +16,7 @@ pub data Aim { sitting: Int, target: Target }
 
 // These two give none if the view was out of date.
 pub fn aim_at_block(id: Int) -> Aim? {
-  if not studio.catch_up((seen, saved) => two_tabs.has_same_artwork(seen, saved, id)) {
+  if not other_tabs.catch_up((seen, saved) => two_tabs.has_same_artwork(seen, saved, id)) {
     return none
   }
 
@@ -22,7 +24,7 @@ pub fn aim_at_block(id: Int) -> Aim? {
 }
 
 pub fn aim_at_panel(panel: Int) -> Aim? {
-  if not studio.catch_up((seen, saved) => two_tabs.is_same_panel(seen, saved, panel)) {
+  if not other_tabs.catch_up((seen, saved) => two_tabs.is_same_panel(seen, saved, panel)) {
     return none
   }
 
@@ -37,11 +39,11 @@ pub fn place(own: OwnPicture, aim: Aim) {
     :block(id) => {
       var block = (studio.draft.item(id) else fail Refusal.gone).block
       block.use_own(own)
-      studio.change_as_shown_if_it_saves(it => it.rewrite(id, block))
+      history.change_as_shown_if_it_saves(it => it.rewrite(id, block))
     }
     :panel(number, fold) => {
       if fold != studio.draft.fold { fail Refusal.gone }
-      studio.change_as_shown_if_it_saves(it => it.append(blocks.own_picture(own), number))
+      history.change_as_shown_if_it_saves(it => it.append(blocks.own_picture(own), number))
     }
   }
 

@@ -3,7 +3,7 @@ import widgets/dialog
 import widgets/shortcuts
 import widgets/toasts
 import widgets/tooltips
-import ./studio
+import ./selection
 import ./views/commands { UndoButtons }
 import ./views/documents { DocumentButtons }
 import ./views/editor { Editor }
@@ -28,7 +28,7 @@ view Page() {
       </header>
       <main><Stage/><Tray/><Storyboard/></main>
       <aside>
-        if studio.selected is some(item) {
+        if selection.selected is some(item) {
           <Editor key={item.id} item={item}/>
         } else {
           <p class="muted">

@@ -1,7 +1,9 @@
 // The list under New, Earlier flyers, and how one flyer takes the place of another.
 import storage
+import ./history
 import ./rules/flyer { Flyer }
 import ./rules/shelf
+import ./selection
 import ./sitting
 import ./studio
 
@@ -43,12 +45,12 @@ fn replace(other: Flyer, must_be_saved: Bool = false) -> ignorable Bool {
   // Its blocks are about to get new ids, after which it still has to be a version of its entry.
   arrival = other.with_lasting_identity()
   if not must_be_saved {
-    studio.change_as_shown(it => it.replace_with(arrival))
-  } else if not studio.change_as_shown_if_it_saves(it => it.replace_with(arrival)) {
+    history.change_as_shown(it => it.replace_with(arrival))
+  } else if not history.change_as_shown_if_it_saves(it => it.replace_with(arrival)) {
     return false
   }
 
   sitting.begin()
-  studio.select(none)
+  selection.select(none)
   true
 }

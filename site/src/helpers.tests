@@ -32,6 +32,8 @@ pub fn open_file(tab: BrowserTab, contents: Str) {
   tab.type(css("header input[type=file]"), "flyer.json")
 }
 
+pub fn chosen_fold(tab: BrowserTab) -> Text { tab.name_of(css(".fold-picker [aria-pressed=true]")) }
+
 pub fn chosen_colors(tab: BrowserTab) -> Text { tab.name_of(css(".themes [aria-pressed=true]")) }
 
 pub fn paper(number: Int) -> Text { css("[data-paper='{number}']") }

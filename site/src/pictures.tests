@@ -2,8 +2,7 @@ import codec
 import sha256
 import test_tabs { BrowserTab, css, open_tab }
 import ./helpers {
-  blocks_on, choose_new, choose_picture, drop_picture, findings, messages, printed_pictures,
-  showing,
+  choose_new, choose_picture, drop_picture, findings, messages, printed_pictures, showing,
 }
 import ./rules/flyer { Flyer }
 import ./rules/helpers as rule_helpers { png }

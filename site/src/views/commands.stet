@@ -2,7 +2,8 @@
 import icons { Icon }
 import widgets/shortcuts
 import ../edits
-import ../studio
+import ../history
+import ../selection
 
 pub type Command = undo | redo | remove
 
@@ -14,9 +15,9 @@ pub const keys: List<shortcuts.Command<Command>> = [
 
 pub fn run(command: Command) {
   match command {
-    :undo => studio.step_back()
-    :redo => studio.step_forward()
-    :remove => if studio.selected is some(item) { edits.remove(item.id) }
+    :undo => history.step_back()
+    :redo => history.step_forward()
+    :remove => if selection.selected is some(item) { edits.remove(item.id) }
   }
 }
 
@@ -25,7 +26,7 @@ pub view UndoButtons() {
     class="ghost icon"
     aria-label="Undo"
     data-tip="Undo"
-    disabled={not studio.can_undo}
+    disabled={not history.can_undo}
     on.click={run(:undo)}
   >
     <Icon name={icons.undo_2}/>
@@ -34,7 +35,7 @@ pub view UndoButtons() {
     class="ghost icon"
     aria-label="Redo"
     data-tip="Redo"
-    disabled={not studio.can_redo}
+    disabled={not history.can_redo}
     on.click={run(:redo)}
   >
     <Icon name={icons.redo_2}/>

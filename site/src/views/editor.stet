@@ -7,6 +7,7 @@ import ../rules/blocks { Kind, Motif }
 import ../rules/flyer { Item }
 import ../rules/images { PictureSize }
 import ../rules/limits
+import ../selection
 import ../studio
 import ./artwork { drawing_of }
 import ./picture_intake
@@ -14,12 +15,12 @@ import ./text_field { TextField }
 
 // Selects a block and moves the focus to its form, for someone who is using the keys.
 pub fn open(id: Int) {
-  studio.select(id)
+  selection.select(id)
   Window.focus("editor")
 }
 
 fn close(id: Int) {
-  studio.select(none)
+  selection.select(none)
   Window.focus("block-{id}")
 }
 

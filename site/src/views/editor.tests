@@ -151,3 +151,14 @@ test "Ctrl+Z in the field takes back a paste that was cut" {
   tab.press("ctrl+z")
   expect tab.value(label) == "$7" and alerts(tab) == []
 }
+
+test "Delete removes the selected block, but not from inside a field" {
+  tab = open_tab("/")
+  tab.press_in("Edit Find us", "enter")
+  tab.press_in("Heading", "delete")
+  expect blocks_on(tab, 6).size == 2
+  tab.press_in("Done", "delete")
+  expect blocks_on(tab, 6) == ["Opening hours"]
+  tab.press("ctrl+z")
+  expect blocks_on(tab, 6).size == 2
+}

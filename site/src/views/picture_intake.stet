@@ -6,8 +6,8 @@ import ../picture_copies
 import ../pictures
 import ../rules/blocks { OwnPicture }
 import ../rules/picture_files { Refusal }
+import ../selection
 import ../sitting
-import ../studio
 
 pub live is_busy = take_in.running
 
@@ -25,7 +25,7 @@ pub action outlast_form(id: Int) {
   aim = Aim { sitting: sitting.current, target: :block(id) }
   field = document.query_selector("#editor input[type=file]")?.as<HTMLInputElement>() else return
   _ = await field.next_change()
-  if studio.selected?.id != id and field.files?.first() is some(file) { take_in(file, aim) }
+  if selection.selected?.id != id and field.files?.first() is some(file) { take_in(file, aim) }
 }
 
 pub fn drop(files: [File], panel: Int) {

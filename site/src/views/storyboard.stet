@@ -7,6 +7,7 @@ import ../pictures
 import ../rules/flyer { cover }
 import ../rules/folding
 import ../rules/layout { Placed }
+import ../selection
 import ../studio
 import ./artwork { BlockArt }
 import ./cut_shadows { CutShadows }
@@ -87,9 +88,9 @@ view BlockCard(placed: Placed) {
     role="button"
     tabindex="0"
     aria-label="Edit {placed.block.name()}"
-    aria-current={studio.selected?.id == placed.id}
+    aria-current={selection.selected?.id == placed.id}
     data-block={placed.block.name()}
-    on.click={studio.select(placed.id)}
+    on.click={selection.select(placed.id)}
     on.keydown.enter.prevent={editor.open(placed.id)}
     on.keydown.space.prevent={editor.open(placed.id)}
   >

@@ -10,21 +10,17 @@ import ../picture_copies { PictureCopy }
 import ../pictures
 import ../rules/flyer { Flyer }
 import ../rules/flyer_file
+import ../rules/picture_files { Refusal }
 import ../rules/samples
 import ../rules/shelf
 import ../studio
 
-// Opens a flyer, once its pictures are stored. She's asked first if there's no room to keep hers.
-fn open(other: Flyer, news: Str, arrivals: [PictureCopy] = []) {
+// Calls `open`. If there's no room to keep her flyer she's asked, and then it's called again with
+// the flyer that she has given up. Another tab may change hers meanwhile, and she's asked afresh.
+fn open_or_ask<E>(news: Str, open: fn(Flyer?) fails NoRoomToKeep | E) {
   var given_up: Flyer? = none
   loop {
-    await pictures.keep(arrivals, () => earlier_flyers.open(other, given_up)) catch problem {
-      NoRoomToKeep(hers) = problem else {
-        reason = "the browser has no room to keep its pictures"
-        toasts.show("That flyer wasn't opened, because {reason}.", kind: :error, duration: 9s)
-        return
-      }
-
+    await open(given_up) catch NoRoomToKeep(hers) {
       if not await agrees_to_lose_hers() { return }
       given_up = hers.card
       continue
@@ -51,13 +47,13 @@ action start(template: Flyer) {
   var card = studio.with_new_identity(template)
   card.paper = studio.draft.paper
   card.weight = studio.draft.weight
-  await open(card, "This is a new flyer.")
+  await open_or_ask("This is a new flyer.", given_up => earlier_flyers.open(card, given_up))
 }
 
 action reopen(earlier: Flyer) {
   queue if running
 
-  await open(earlier, "The flyer is open.")
+  await open_or_ask("The flyer is open.", given_up => earlier_flyers.open(earlier, given_up))
 }
 
 action download() {
@@ -83,7 +79,14 @@ action open_file(file: File) {
     arrivals.push((await picture_copies.from_kept(image, bytes)) else continue)
   }
 
-  await open(studio.with_new_identity(contents.flyer), "The flyer is open.", arrivals: arrivals)
+  // The pictures are stored for each try, so that none is left behind while she's being asked.
+  card = studio.with_new_identity(contents.flyer)
+  await open_or_ask("The flyer is open.", given_up => {
+    await pictures.keep(arrivals, () => earlier_flyers.open(card, given_up))
+  }) catch Refusal.no_room {
+    reason = "the browser has no room to keep its pictures"
+    toasts.show("That flyer wasn't opened, because {reason}.", kind: :error, duration: 9s)
+  }
 }
 
 pub view DocumentButtons() {

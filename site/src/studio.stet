@@ -3,7 +3,6 @@
 import page
 import storage
 import ./other_tabs
-import ./rules/cutting
 import ./rules/flyer { Flyer }
 import ./rules/layout
 import ./rules/samples
@@ -22,9 +21,6 @@ pub live draft = @store.value.with_lasting_identity()
 pub live sheet = @draft.sheet()
 pub live theme = @draft.theme
 pub live placed = layout.lay_out(@draft)
-pub live clashes = cutting.clashes(@sheet, @placed)
-pub live crowded = layout.crowded_panels(@placed)
-pub live broken_words = layout.broken_words(@placed)
 
 // The flyer as it was before another tab's latest save.
 var last_shown = @draft

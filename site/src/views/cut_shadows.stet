@@ -3,11 +3,12 @@ import ../rules/cutting
 import ../rules/folds { Side }
 import ../studio
 import ./artwork { Rectangle }
+import ./warnings
 
 pub view CutShadows(side: Side) {
   for coupon in studio.placed if coupon.block.kind == :coupon and coupon.side != side {
     hole = cutting.hole_behind(studio.sheet, coupon)
-    <g class="shadow" class.harmful={studio.clashes.any(clash => clash.coupon == coupon.id)}>
+    <g class="shadow" class.harmful={warnings.clashes.any(clash => clash.coupon == coupon.id)}>
       <Rectangle class="hole" bounds={hole}/>
       <text transform="translate({hole.right() + 14} {hole.y + hole.height / 2}) rotate(90)">
         "coupon behind"
@@ -15,11 +16,11 @@ pub view CutShadows(side: Side) {
     </g>
   }
   for victim in studio.placed if victim.side == side {
-    for clash in studio.clashes if clash.victim == victim.id key clash.coupon {
+    for clash in warnings.clashes if clash.victim == victim.id key clash.coupon {
       for at, line in clash.lines key at { <Rectangle class="lost" bounds={victim.area_of(line)}/> }
     }
     if victim.picture_area() is some(area)
-        and studio.clashes.any(clash => clash.victim == victim.id) {
+        and warnings.clashes.any(clash => clash.victim == victim.id) {
       <Rectangle class="lost whole" bounds={area}/>
     }
   }

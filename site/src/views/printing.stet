@@ -70,7 +70,7 @@ pub view PrintButton() {
         </span>
         <button class="end" on.click={cancel()}>"Cancel"</button>
         <button class="primary" on.click={print()}>
-          if warnings.count > 0 { "Print anyway" } else { "Print" }
+          if warnings.all.is_empty() { "Print" } else { "Print anyway" }
         </button>
       </footer>
     </dialog.Dialog>
@@ -78,12 +78,9 @@ pub view PrintButton() {
 }
 
 view Reminders() {
-  if warnings.count == 0 { return }
+  if warnings.all.is_empty() { return }
   <ul class="reminders">
-    for at, clash in studio.clashes key at { <li>{warnings.describe_clash(clash)}</li> }
-    for panel in studio.crowded { <li>{warnings.describe_crowding(panel)}</li> }
-    for broken in studio.broken_words { <li>{warnings.describe_break(broken)}</li> }
-    for flawed in warnings.flawed_pictures { <li>{warnings.describe_flaw(flawed)}</li> }
+    for warning in warnings.all key warning.subject() { <li>{warning.sentence()}</li> }
   </ul>
 }
 

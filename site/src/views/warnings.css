@@ -1,6 +1,7 @@
 section { --gap: 0.6rem; outline: none }
 
 .finding {
+  --mood: #c07c00;
   display: grid;
   grid-template-columns: auto minmax(0, 1fr);
   gap: 0.5rem;
@@ -11,7 +12,6 @@ section { --gap: 0.6rem; outline: none }
 
 .finding > :global(svg) { margin-top: 0.15rem; color: var(--mood) }
 .cut { --mood: var(--alarm) }
-.crowded, .broken, .flawed { --mood: #c07c00 }
 .clear { --mood: var(--selection) }
 
 p { margin: 0; font-size: 0.85rem; overflow-wrap: anywhere }

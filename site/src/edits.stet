@@ -4,7 +4,6 @@ import ./other_tabs
 import ./rules/blocks { Block, Kind }
 import ./rules/flyer { Flyer }
 import ./rules/folds { Fold }
-import ./rules/layout
 import ./rules/paper { Paper, Weight }
 import ./rules/rearranging
 import ./rules/safe_spots { Spot }
@@ -12,6 +11,7 @@ import ./rules/themes { Theme }
 import ./rules/two_tabs
 import ./selection
 import ./studio
+import ./rules/tray_choice
 
 // This is for a change that names no block or panel, and so suits whatever flyer is saved.
 fn reread_and_change(make_change: fn(edit Flyer)) {
@@ -39,7 +39,7 @@ pub fn add(kind: Kind, panel: Int, index: Int) {
 
 pub fn add_where_there_is_room(kind: Kind) {
   studio.read_again()
-  add(kind, layout.emptiest_panel(studio.draft.fold, studio.placed), studio.placed.size)
+  add(kind, tray_choice.emptiest_panel(studio.draft.fold, studio.placed), studio.placed.size)
 }
 
 // Returns false if the view was out of date, and nothing was moved.

@@ -4,18 +4,15 @@ import ./area { Area }
 import ./blocks { Block }
 import ./designs
 import ./flyer { Flyer, Item, cover }
-import ./folds { Fold, Side }
+import ./folds { Side }
 import ./fonts { Font }
-import ./pen { Art, Line, smallest_size }
+import ./pen { Art, Line }
 import ./sheet { Sheet }
 
 // This keeps words away from the creases, and from the edges that a printer can't reach.
 pub const margin = 85
 const gap = 60
 const widest_gap = 2 * gap
-
-// Below this zoom, the smallest type is less than about 7 points.
-const readable_zoom = 63
 
 pub data Placed {
   key id: Int,
@@ -276,87 +273,6 @@ pub proof fn a_picture_covers_nothing(source: Flyer, at: Int, other: Int) {
   }
 
   blocks_are_apart(source, min(at, other), max(at, other))
-}
-
-pub spec fn is_crowded(all: [Placed], panel: Int) -> Bool {
-  any placed in all {
-    placed.panel == panel
-      and (placed.zoom < readable_zoom
-        or any line in placed.art.lines { line.size < smallest_size })
-  }
-}
-
-// The panels whose type had to shrink so far that it's hard to read.
-pub fn crowded_panels(all: [Placed]) -> List<Int> {
-  claim every panel: Int { result.has(panel) == is_crowded(all, panel) }
-
-  // On any other panel every line is at least 6.8 points. An inch is 72 points, or 25.4 mm.
-  claim every placed in all {
-    result.has(placed.panel) or every line in placed.art.lines { line.size * 720 >= 68 * 254 }
-  }
-
-  var panels = List<Int>()
-  for placed in all {
-    // A heading with a long word shrinks further than the rest, so the zoom doesn't tell all.
-    is_hard_to_read =
-      placed.zoom < readable_zoom or placed.art.lines.any(line => line.size < smallest_size)
-    if is_hard_to_read and not panels.has(placed.panel) { panels.push(placed.panel) }
-  }
-
-  panels
-}
-
-// The first word of a block that's too long to print on one line.
-pub data BrokenWord { key id: Int, panel: Int, block: Block, word: Text }
-
-pub fn broken_words(all: [Placed]) -> List<BrokenWord> {
-  all.filter_map(placed => {
-    word = try placed.art.broken_word
-    BrokenWord { id: placed.id, panel: placed.panel, block: placed.block, word }
-  })
-}
-
-// The panel that has the least on it. The cover counts only while it's bare.
-pub fn emptiest_panel(fold: Fold, all: [Placed]) -> Int {
-  // Its type has shrunk only if every panel after the cover has shrunk at least as far.
-  claim every placed in all {
-    if placed.panel == result and placed.zoom < 100 {
-      every panel in cover + 1..fold.panel_count() {
-        any other in all { other.panel == panel and other.zoom <= placed.zoom }
-      }
-    }
-  }
-
-  if all.all(placed => placed.panel != cover) { return cover }
-
-  var emptiest = cover + 1
-  for panel in cover + 2..fold.panel_count() {
-    (zoom, best_zoom) = (zoom_on(all, panel), zoom_on(all, emptiest))
-    if zoom > best_zoom
-        or (zoom == best_zoom and height_on(all, panel) < height_on(all, emptiest)) {
-      emptiest = panel
-    }
-  }
-
-  emptiest
-}
-
-fn zoom_on(all: [Placed], panel: Int) -> Int {
-  claim result <= 100 and every placed in all { placed.panel != panel or result <= placed.zoom }
-  claim result == 100 or any placed in all { placed.panel == panel and placed.zoom == result }
-
-  var zoom = 100
-  for placed in all {
-    if placed.panel == panel { zoom = min(zoom, placed.zoom) }
-  }
-
-  zoom
-}
-
-fn height_on(all: [Placed], panel: Int) -> Int {
-  all.sum(placed => {
-    if placed.panel == panel { placed.picture_area()?.height else placed.art.height } else { 0 }
-  })
 }
 
 // The drawings that were measured are the ones that are printed.

@@ -1,7 +1,9 @@
 import ./blocks
+import ./folds { Fold }
 import ./helpers { at_foot, lettered, lines, photo }
 import ./images { PictureSize, Pixels }
 import ./paper { Paper }
+import ./text_checks
 
 test "blocks are stacked in the middle of their panel" {
   // A note's heading is 105 high, and the right half of an A4 sheet begins at 1485.
@@ -16,25 +18,6 @@ test "a picture grows into spare room, until it's square" {
   card.append(blocks.picture(:cake), 0)
   frame = lay_out(card)[0].frame
   expect frame.width == 827 and frame.height == 827
-}
-
-test "a full panel shrinks its own type, and is reported once that's hard to read" {
-  snug = lay_out(lettered(:roll, ["a", "b".repeat(15)]))
-  expect snug[0].zoom == 100 and 75 < snug[1].zoom < 85
-  expect crowded_panels(snug) == []
-  expect crowded_panels(lay_out(lettered(:roll, ["a", "b".repeat(25)]))) == [1]
-}
-
-test "the emptiest panel is a bare cover, or else the first that has the least" {
-  expect emptiest_panel(:half, lay_out(lettered(:half, ["", "a", "", ""]))) == 0
-  expect emptiest_panel(:half, lay_out(lettered(:half, ["a", "bcd", "ef", "gh"]))) == 2
-}
-
-test "a panel doesn't count as emptier for having shrunk its type" {
-  var card = lettered(:half, ["a", "b".repeat(25), "", ""])
-  for panel in [2, 3] { card.append(Block(:note, body: "line\n".repeat(22)), panel) }
-  expect crowded_panels(lay_out(card)) == [1]
-  expect emptiest_panel(:half, lay_out(card)) == 2
 }
 
 fn expect_nothing_cut_off(card: Flyer) {
@@ -61,7 +44,7 @@ test "even with a hundred blocks on one panel" {
 test "or with more rows of hours than the panel has tenths of a millimeter" {
   var card = Flyer(:half)
   for _ in 0..3 { card.append(Block(:hours, body: "a\n".repeat(750)), 1) }
-  expect crowded_panels(lay_out(card)) == [1]
+  expect text_checks.crowded_panels(lay_out(card)) == [1]
   expect_nothing_cut_off(card)
 }
 
@@ -114,12 +97,6 @@ test "a drawing grows only into the room that her pictures leave" {
   cake = blocks.picture(:cake)
   expect on_panel_2([photo(100, 200), cake]).map(placed => placed.frame.height) == [1490, 380]
   expect on_panel_2([photo(300, 400), cake]).map(placed => placed.frame.height) == [1103, 587]
-}
-
-test "a panel isn't taken for empty when her picture fills it" {
-  var card = lettered(:half, ["a", "", "bcde", "fghij"])
-  card.append(photo(100, 200), 1)
-  expect emptiest_panel(:half, lay_out(card)) == 2
 }
 
 type LineCount = Int where 1 <= it <= 40

@@ -2,6 +2,7 @@
 import ./cutting { Clash }
 import ./flyer { Flyer, Item, cover }
 import ./layout
+import ./text_checks
 
 pub data Spot { panel: Int, index: Int }
 
@@ -48,7 +49,7 @@ spec fn cuts(card: Flyer, coupon: Int, victim: Int) -> Bool {
 
 spec fn is_crowded(card: Flyer, panel: Int) -> Bool {
   opaque
-  layout.lay_out(card) returns _ and layout.is_crowded(layout.lay_out(card), panel)
+  layout.lay_out(card) returns _ and text_checks.is_crowded(layout.lay_out(card), panel)
 }
 
 // The coupon neither harms nor is harmed, and no other coupon does any new harm. A panel is crowded
@@ -156,7 +157,10 @@ fn problems_of(source: Flyer) -> Problems {
   claim result.are_of(source)
 
   all = layout.lay_out(source)
-  Problems { clashes: cutting.clashes(source.sheet(), all), crowded: layout.crowded_panels(all) }
+  Problems {
+    clashes: cutting.clashes(source.sheet(), all),
+    crowded: text_checks.crowded_panels(all),
+  }
 }
 
 proof fn improves_if_safe(

@@ -8,6 +8,7 @@ import ./fonts { Font }
 import ./layout { Placed }
 import ./sheet { Sheet }
 import ./themes { Theme }
+import ./text_checks
 
 const a4_gate = Sheet { fold: :gate }
 const letter_gate = Sheet { fold: :gate, paper: :letter }
@@ -136,7 +137,7 @@ test "a full panel whose smaller type leaves every word whole is shrunk evenly" 
 test "a panel that's too full of long words shrinks, warns, and keeps them whole" {
   block = Block(:hours, body: "Monday–Wednesday: 10:00am–12:30pm/1:30pm–5:30pm")
   card = flyer_with(List.filled(20, block), letter_gate, 8)
-  expect layout.crowded_panels(layout.lay_out(card)) == [7]
+  expect text_checks.crowded_panels(layout.lay_out(card)) == [7]
   expect_well_set(card)
 }
 
@@ -145,7 +146,7 @@ test "a panel warns when an offer's long name has shrunk below 6.8 points" {
   note = Block(:note, body: "Line\n".repeat(each(50, 49)))
   all = layout.lay_out(flyer_with([offer, note], letter_gate, 2))
   expect all[0].art.lines[0].size < just_under_7_points
-  expect layout.crowded_panels(all) == [1]
+  expect text_checks.crowded_panels(all) == [1]
 }
 
 test "a coupon takes just the days and times that are behind it, or within 2 mm" {
@@ -242,7 +243,7 @@ fn expect_well_set(card: Flyer) {
   for placed in all {
     expect_whole_words(placed, card.theme.headings)
     expect_tidy(placed)
-    if not layout.crowded_panels(all).has(placed.panel) {
+    if not text_checks.crowded_panels(all).has(placed.panel) {
       expect placed.art.lines.all(line => line.size >= just_under_7_points)
     }
   }

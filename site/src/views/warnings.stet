@@ -6,9 +6,9 @@ import widgets/toasts
 import ../edits
 import ../pictures
 import ../rules/cutting { Clash }
-import ../rules/layout { BrokenWord }
 import ../rules/picture_checks { FlawedPicture }
 import ../studio
+import ../rules/text_checks { BrokenWord }
 
 const quoted_lines = 3
 const quoted_letters = 24
@@ -20,8 +20,8 @@ pub live clashes = cutting.clashes(studio.sheet, studio.placed)
 
 // The count, the list and the print dialog all show this, in this order.
 pub live all: List<Warning> = @clashes.map(it => Warning.cut(it))
-  + layout.crowded_panels(studio.placed).map(it => Warning.crowded(it))
-  + layout.broken_words(studio.placed).map(it => Warning.broken(it))
+  + text_checks.crowded_panels(studio.placed).map(it => Warning.crowded(it))
+  + text_checks.broken_words(studio.placed).map(it => Warning.broken(it))
   + picture_checks.flawed_pictures(studio.placed, pictures.missing).map(it => Warning.flawed(it))
 
 pub fn Warning.sentence(self) -> Text {

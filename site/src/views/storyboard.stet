@@ -4,6 +4,7 @@ import extra/sortable
 import ../edits
 import ../opening
 import ../pictures
+import ../rules/fitting { widest_gap }
 import ../rules/flyer { cover }
 import ../rules/folding
 import ../rules/layout { Placed }
@@ -46,10 +47,21 @@ pub view Storyboard() {
   </div>
 }
 
+// The gap between one panel's blocks, leaving out the room above any that's kept at the foot.
+fn spacing(column: [Placed]) -> Int {
+  if column.size < 2 { return 0 }
+  var least = widest_gap
+  for at in 1..column.size {
+    least = min(least, column[at].frame.y - column[at - 1].frame.bottom())
+  }
+
+  least
+}
+
 view PanelCard(board: sortable.board<Placed, Int>, number: Size, name: Str) {
   live bounds = studio.sheet.panel_area(number)
   live colors = studio.theme.colors(number == cover)
-  live gap = layout.spacing(@columns[number])
+  live gap = spacing(@columns[number])
 
   <div class="panel" style.--width={@bounds.width} style.--between={@gap}>
     <uploads.DropZone on.files={picture_intake.drop(value, number)}>

@@ -131,24 +131,6 @@ spec fn has_dot(area: Area, x: Int, y: Int) -> Bool {
   area.x <= x < area.x + area.width and area.y <= y < area.y + area.height
 }
 
-// If there's no warning, a pin pushed through any dot of a coupon comes out clear of essential
-// text.
-pub proof fn a_pin_misses(
-  flat: Sheet,
-  all: [Placed],
-  coupon: Placed,
-  other: Placed,
-  x: Int,
-  y: Int,
-) {
-  require clashes(flat, all).is_empty()
-  require all.has(coupon) and coupon.block.kind == :coupon and has_dot(coupon.frame, x, y)
-  require all.has(other) and other.block.is_essential and other.side != coupon.side
-  claim every line in other.art.lines {
-    not has_dot(line.area, flat.paper.width - 1 - x - other.frame.x, y - other.frame.y)
-  }
-}
-
 // If a pin goes through a coupon or within 2 mm of it, and comes out in a line of
 // essential text, then a warning about that coupon lists that very line.
 pub proof fn a_pricked_line_is_listed(

@@ -48,7 +48,7 @@ test "a coupon is moved to a place that's safe in the flyer as another tab left 
   below = card.append(picture(:cake), 3)
   tab = showing(card)
 
-  // Until this change, the foot of the coupon's own panel was safe.
+  // Until this change, the last place on the coupon's own panel was safe.
   card.rewrite(below, Block(:contact, body: "line\n".repeat(27)))
   save_unheard(tab, card)
   tab.click("Move the coupon")

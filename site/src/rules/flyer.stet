@@ -130,7 +130,7 @@ pub fn Flyer.add(edit self, block: Block, panel: Int, index: Int) -> Int {
   id
 }
 
-// Puts a new block at the foot of a panel.
+// Puts a new block last on a panel, below all the others.
 pub fn Flyer.append(edit self, block: Block, panel: Int) -> ignorable Int {
   @add(block, panel, @items.size)
 }

@@ -194,7 +194,7 @@ fn Problems.improve_on(self, before: Problems, coupon: Int) -> Bool {
   @crowded.all(panel => before.crowded.has(panel))
 }
 
-// Within a panel the top and the foot come first, since scissors reach those most easily.
+// Within a panel the first and last places come first, since scissors reach those most easily.
 fn spots_by_preference(source: Flyer, coupon: Int) -> List<Spot> {
   claim every spot in result { is_allowed(source, coupon, spot) }
   claim every spot: Spot {

@@ -15,7 +15,7 @@ test "a coupon stays on its own panel if there's a safe place there" {
   expect nearest(card, id) == Spot { panel: 2, index: 1 }
 }
 
-test "it goes to the foot of a panel rather than between blocks, if both are safe" {
+test "it goes last on a panel rather than between blocks, if both are safe" {
   var card = Flyer(:half)
   id = card.append(tea, 2)
   card.append(Block(:hours, "Open daily"), 3)

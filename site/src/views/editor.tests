@@ -23,7 +23,7 @@ test "a block with no words can still be found" {
   expect tab.value("Heading") == ""
 }
 
-test "a block is sent to the foot of another panel, and then removed" {
+test "a block is sent to the end of another panel, and then removed" {
   tab = open_tab("/")
   tab.click("Edit Picture: cake")
   tab.click("pizza")

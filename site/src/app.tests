@@ -1,4 +1,5 @@
 import test_tabs { css, open_tab, wait }
+import ./helpers { all_blocks, findings, messages }
 
 with test_tabs
 
@@ -10,6 +11,33 @@ test "the first visit shows a bakery's flyer" {
     == ["Outside 97.6 + 99.7 + 99.7 = 297 mm", "Inside 99.7 + 99.7 + 97.6 = 297 mm"]
   expect tab.texts(css(".side-outside li")) == ["3. Flap tucks in", "6. Back", "1. Cover"]
   expect tab.has_text(css(".side-outside [data-panel='1']"), "Early Bird")
+}
+
+test "the example in README.md runs as it's shown" {
+  tab = open_tab("/")
+  tab.click("Edit Early Bird Bakery")
+  tab.type("Name", "Rosa's Bread")
+  tab.click("Done")
+  tab.click("Half fold")
+  expect all_blocks(tab).size == 16 and tab.count(css(".paper")) == 4
+  expect tab.is_visible("2 warnings") and tab.count(css("[data-paper='1'] .lost")) > 0
+  expect findings(tab)[0]
+    == "Cutting out “Free coffee” cuts into “Rosa's Bread” on panel 1, where it says "
+      + "“NOW OPEN ON MILL LANE”"
+
+  tab.click(css(".finding:first-of-type button", text: "Move the coupon"))
+  expect messages(tab) == ["The coupon is now in a safe place on panel 2."]
+  expect findings(tab)[0].starts_with("Cutting out “$2 off”")
+  tab.click("Move the coupon")
+  expect tab.is_visible("No coupon cuts through essential text.")
+
+  tab.click("Flat sheet")
+  expect tab.texts(css("figcaption"))[0] == "Outside 148.5 + 148.5 = 297 mm"
+  tab.click("Print…")
+  expect tab.is_visible("Use A4 paper, on both sides, at 100% scale with no margins.")
+  expect tab.texts(css(".advice li")) == ["At mark 1, fold the left side over the top."]
+  tab.click("Print")
+  expect tab.count(css("dialog")) == 0
 }
 
 test "each fold has its own widths, and its own order of panels on the outside" {

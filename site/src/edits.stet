@@ -8,10 +8,10 @@ import ./rules/paper { Paper, Weight }
 import ./rules/rearranging
 import ./rules/safe_spots { Spot }
 import ./rules/themes { Theme }
+import ./rules/tray_choice
 import ./rules/two_tabs
 import ./selection
 import ./studio
-import ./rules/tray_choice
 
 // This is for a change that names no block or panel, and so suits whatever flyer is saved.
 fn reread_and_change(make_change: fn(edit Flyer)) {

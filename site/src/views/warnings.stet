@@ -7,8 +7,8 @@ import ../edits
 import ../pictures
 import ../rules/cutting { Clash }
 import ../rules/picture_checks { FlawedPicture }
-import ../studio
 import ../rules/text_checks { BrokenWord }
+import ../studio
 
 const quoted_lines = 3
 const quoted_letters = 24
